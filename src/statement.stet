@@ -1,0 +1,122 @@
+// Parses one line of a drawing file.
+import unicode
+import ./length { Length, Limits, Unit }
+
+pub type Statement =
+  | units(Unit)
+  | axis(name: Text, edge: Text)
+  | hold(scope: Scope, band: Length)
+  | dimension(from: Text, to: Text, distance: Distance)
+
+// What a `hold` line covers. Where it names no feature or no axis, it covers them all.
+pub data Scope { feature: Text? = none, axis: Text? = none }
+
+pub data Distance { nominal: Length, limits: Limits }
+
+pub data Mistake { message: Text }
+
+// Returns none for a line that's blank or only a comment.
+pub fn parse(line: Str, unit: Unit) -> Statement? {
+  words = words_before_comment(line)
+  match words {
+    [] => none
+    [from, "to", to, ..] => :dimension(from, to, parse_distance(words[3..].join(" "), unit))
+    ["units", name] => :units(Unit.from_name(name) else fail expected("'units mm' or 'units inch'"))
+    ["axis", name, "from", edge] => :axis(name, edge)
+    ["axis", ..] => fail expected("'axis NAME from EDGE'")
+    ["hold", ..] => parse_hold(words[1..], unit)
+    else => fail expected("a dimension such as 'A to B 20 ±0.1', or 'axis', 'hold' or 'units'")
+  }
+}
+
+fn expected(what: Str) -> Mistake { Mistake { message: "expected {what}" } }
+
+fn words_before_comment(line: Str) -> List<Str> {
+  // A lone carriage return looks like a line break, and would hide the next line in a comment.
+  if line.chars.any(char => char != '\t' and char.is_unsafe_to_print()) {
+    fail Mistake { message: "the line has a control character" }
+  }
+
+  var words = List<Str>()
+  for word in unicode.words(line) {
+    if word.bytes.all(byte => byte == '#') { break }
+
+    // To take `#1 to #2 20 ±0.1` for a comment would quietly drop a dimension.
+    if word.starts_with("#") {
+      fail Mistake { message: "a name can't begin with #, and a comment needs a space after it" }
+    }
+
+    words.push(word)
+  }
+
+  words
+}
+
+fn parse_hold(words: [Str], unit: Unit) -> Statement {
+  scope_at = words.find_where(word => word == "for" or word == "on") else words.size
+  form = "'hold ±0.01', and then perhaps 'for FEATURE' and 'on AXIS'"
+  scope = match words[scope_at..] {
+    [] => Scope {}
+    ["for", feature] => Scope { feature }
+    ["on", axis] => Scope { axis }
+    ["for", feature, "on", axis] => Scope { feature, axis }
+    else => fail expected(form)
+  }
+
+  tolerance = with_plus_minus(words[..scope_at].join(" "))
+  error = parse_number(tolerance.strip_prefix("±") else fail expected(form), unit)
+  if error == 0 { fail Mistake { message: "no shop can hold ±0" } }
+  :hold(scope, 2 * error)
+}
+
+// Parses `20 ±0.1`, `20 +0.2 -0.1` or `19.9..20.1`.
+fn parse_distance(text: Str, unit: Unit) -> Distance {
+  if text.starts_with("-") {
+    fail Mistake { message: "a distance can't be negative, so swap the two features" }
+  }
+
+  if with_plus_minus(text).cut_text("±") is (size, some(tolerance)) {
+    nominal = parse_number(size, unit)
+    error = parse_number(tolerance, unit)
+    return Distance { nominal, limits: Limits { low: nominal - error, high: nominal + error } }
+  }
+
+  if text.cut_text("..") is (first, some(second)) {
+    // In `0...5`, the third point could belong to either number.
+    if second.starts_with(".") {
+      fail expected("two points between the limits, as in '0..0.5'")
+    }
+
+    limits = Limits { low: parse_number(first, unit), high: parse_number(second, unit) }
+    if limits.band() < 0 {
+      fail Mistake { message: "the lower limit has to come first" }
+    }
+
+    return Distance { nominal: (limits.low + limits.high) / 2, limits }
+  }
+
+  [size, first, second] = text.words().list()
+    else fail expected("a size and a tolerance, as in '20 ±0.1', '20 +0.2 -0.1' or '19.9..20.1'")
+  nominal = parse_number(size, unit)
+  one_end = nominal + parse_deviation(first, unit)
+  other_end = nominal + parse_deviation(second, unit)
+  Distance {
+    nominal,
+    limits: Limits { low: min(one_end, other_end), high: max(one_end, other_end) },
+  }
+}
+
+fn with_plus_minus(text: Str) -> Text { text.replace("+/-", "±").replace("+-", "±") }
+
+fn parse_deviation(text: Str, unit: Unit) -> Length {
+  if text.strip_prefix("+") is some(digits) { return parse_number(digits, unit) }
+  if text.strip_prefix("-") is some(digits) { return -parse_number(digits, unit) }
+  if parse_number(text, unit) != 0 { fail expected("+ or - before '{text}'") }
+  0
+}
+
+fn parse_number(text: Str, unit: Unit) -> Length {
+  length.read(text.trim(), unit) else fail expected(
+    "a number below 92 billion with at most {length.max_places} decimal places, not '{text.trim()}'"
+  )
+}

@@ -1,0 +1,48 @@
+fn shown_distance(text: Str, unit: Unit = :mm) -> Text {
+  some(:dimension(_, _, distance)) = parse("a to b {text}", unit) else panic("it's a dimension")
+  "{length.show(distance.nominal)}: {distance.limits.show()}"
+}
+
+test "each way to write an even tolerance" {
+  text = each("20 ±0.1", "20±.1", "20 ± 0.1", "20 +-0.1", "20 +/-0.1", "19.9..20.1", "19.9 .. 20.1")
+  expect shown_distance(text) == "20.000: 19.900 to 20.100"
+}
+
+test "an uneven tolerance may come in either order, and may leave out the nominal size" {
+  expect shown_distance(each("20 +0.2 -0.1", "20 -0.1 +0.2")) == "20.000: 19.900 to 20.200"
+  expect shown_distance("20 +0.05 +0.02") == "20.000: 20.020 to 20.050"
+  expect shown_distance("20 0 -0.1") == "20.000: 19.900 to 20.000"
+}
+
+test "inches lose nothing" {
+  expect shown_distance("1 ±.0001", :inch) == "25.400: 25.39746 to 25.40254"
+}
+
+test "a distance that could be misread is refused" {
+  text =
+    each("", "20", "20 +0.1", "20 0.1 0.2", "-20 ±0.1", "20 ±-0.1", "20,5 ±0.1", "2..1", "0...5")
+  expect parse("a to b {text}", :mm) fails Mistake { .. }
+}
+
+test "a hold is the whole band, and may name a feature and an axis" {
+  band = 20 * length.micrometer
+  expect parse("hold ±0.01", :mm) == :hold(Scope {}, band)
+  expect parse("hold +- 0.01 on Z", :mm) == :hold(Scope { axis: "Z" }, band)
+  expect parse("hold ±0.01 for bore", :mm) == :hold(Scope { feature: "bore" }, band)
+  expect parse("hold ±0.01 for bore on Z", :mm) == :hold(Scope { feature: "bore", axis: "Z" }, band)
+  expect parse(
+    each("hold", "hold 0.01", "hold ±0", "hold ±0.01 for", "hold ±0.01 bore"),
+    :mm,
+  ) fails Mistake { .. }
+}
+
+test "comments are skipped, but nothing that could be a dimension is" {
+  expect parse(each("", " \t", "# a to b 1 ±1", "####"), :mm) is none
+  expect parse("axis X from face#1  # the milled side", :mm) == :axis("X", "face#1")
+  expect parse(each("#1 to #2 20 ±0.1", "# note\ra to b 20 ±0.1"), :mm) fails Mistake { .. }
+}
+
+test "units are named" {
+  expect parse("units inch", :mm) == :units(:inch)
+  expect parse("units feet", :mm) fails Mistake { .. }
+}
