@@ -1,0 +1,25 @@
+// What a drawing says, and what it means for a part to meet it.
+import ./length { Length, Limits }
+
+// Every axis lists its reference edge as its first feature.
+pub const reference = 0
+
+pub data Feature {
+  name: Text,
+  hold: Length,  // The narrowest band that the shop can hold. It's 0 for the reference edge.
+}
+
+// Feature `to` lies further along the axis than feature `from`, by a distance within `limits`.
+pub data Dimension { line: Int, from: Size, to: Size, nominal: Length, limits: Limits }
+  where from != to
+
+pub data Axis { name: Text, features: List<Feature>, dimensions: List<Dimension> }
+  where features.size > 0,
+    every dimension in dimensions {
+      dimension.from < features.size and dimension.to < features.size
+    }
+
+// Names a dimension as its line in the drawing does.
+pub fn Axis.label(self, dimension: Dimension) -> Text {
+  "{@features[dimension.from].name} to {@features[dimension.to].name}"
+}

@@ -1,0 +1,122 @@
+// Reads a drawing file into its axes, and gives each feature the band that the shop can hold.
+import ./drawing { Axis, Dimension, Feature, reference }
+import ./length { Length, Unit }
+import ./statement { Distance, Mistake, Scope, Statement }
+
+// `line` is none if the file as a whole is at fault.
+pub data Invalid { line: Int?, message: Text }
+
+type Hold { line: Int, band: Length }
+
+// An axis as it's being read. Its holds aren't known yet, since they may come later in the file.
+type DraftAxis {
+  line: Int,
+  name: Text,
+  features: Map<Text, Size>,  // Each name's index, in order of first mention.
+  dimensions: List<Dimension> = [],
+}
+
+type Draft { unit: Unit = :mm, axes: List<DraftAxis> = [], holds: Map<Scope, Hold> = Map() }
+
+pub fn parse(contents: [u8]) -> List<Axis> {
+  text = contents.utf8() else fail Invalid { line: none, message: "the drawing isn't UTF-8 text" }
+  var draft = Draft {}
+  for index, line in text.lines() {
+    draft.add_line(index + 1, line) catch mistake {
+      fail Invalid { line: index + 1, message: mistake.message }
+    }
+  }
+
+  if draft.axes.is_empty() {
+    fail Invalid { line: none, message: "the drawing has no axis" }
+  }
+
+  // A misspelled name would otherwise leave its feature with a hold that was meant for others.
+  for scope, hold in draft.holds {
+    if not draft.axes.any(axis => axis.is_in(scope)) {
+      fail Invalid { line: hold.line, message: "the drawing has no such feature or axis" }
+    }
+  }
+
+  draft.axes.map(axis => axis.finish(draft.holds))
+}
+
+fn Draft.add_line(edit self, line: Int, text: Str) {
+  parsed = statement.parse(text, @unit) else return
+  match parsed {
+    :units(unit) => @unit = unit
+    :axis(name, edge) => {
+      if @axes.first_where(axis => axis.name == name) is some(earlier) {
+        fail Mistake { message: "axis {name} already began on line {earlier.line}" }
+      }
+
+      @axes.push(DraftAxis { line, name, features: Map.of_pairs([(edge, reference)]) })
+    }
+    :hold(scope, band) => {
+      if @holds.get(scope) is some(earlier) {
+        fail Mistake { message: "line {earlier.line} already gives this hold" }
+      }
+
+      @holds[scope] = Hold { line, band }
+    }
+    :dimension(from, to, distance) => {
+      if @axes.is_empty() {
+        fail Mistake { message: "expected 'axis NAME from EDGE' first" }
+      }
+
+      @axes[@axes.size - 1].add_dimension(line, from, to, distance)
+    }
+  }
+}
+
+fn DraftAxis.add_dimension(edit self, line: Int, from: Str, to: Str, distance: Distance) {
+  if from == to {
+    fail Mistake { message: "a dimension needs two different features" }
+  }
+
+  from_index = @index_of(from)
+  to_index = @index_of(to)
+  Distance { nominal, limits } = distance
+  @dimensions.push(Dimension { line, from: from_index, to: to_index, nominal, limits })
+}
+
+// Adds the feature if it's new.
+fn DraftAxis.index_of(edit self, name: Str) -> Size {
+  next = @features.size
+  @features.get_or_insert(name, next)
+}
+
+fn DraftAxis.is_in(self, scope: Scope) -> Bool {
+  if scope.axis is some(axis) and axis != @name { return false }
+  feature = scope.feature else return true
+  @features.has(feature)
+}
+
+fn DraftAxis.finish(self, holds: Map<Scope, Hold>) -> Axis {
+  if @dimensions.is_empty() {
+    fail Invalid { line: @line, message: "axis {@name} has no dimensions" }
+  }
+
+  features = @features.map((name, index) => {
+    Feature { name, hold: if index == reference { 0 } else { @hold_of(name, holds) } }
+  })
+
+  Axis { name: @name, features, dimensions: @dimensions }
+}
+
+// The most specific `hold` line wins.
+fn DraftAxis.hold_of(self, feature: Str, holds: Map<Scope, Hold>) -> Length {
+  for scope in [
+    Scope { feature, axis: @name },
+    Scope { feature },
+    Scope { axis: @name },
+    Scope {},
+  ] {
+    if holds.get(scope) is some(hold) { return hold.band }
+  }
+
+  fail Invalid {
+    line: @line,
+    message: "no line such as 'hold ±0.01' says what the shop can hold for {feature} on {@name}",
+  }
+}
