@@ -23,3 +23,7 @@ pub data Axis { name: Text, features: List<Feature>, dimensions: List<Dimension>
 pub fn Axis.label(self, dimension: Dimension) -> Text {
   "{@features[dimension.from].name} to {@features[dimension.to].name}"
 }
+
+pub fn Dimension.other_end(self, feature: Size) -> Size {
+  if feature == @to { @from } else { @to }
+}
