@@ -1,0 +1,32 @@
+type Point = Int where 0 <= it < 4
+type Offset = Int where -4 <= it <= 4
+type Width = Int where -1 <= it <= 6
+data Drawn { from: Point, to: Point, least: Offset, width: Width }
+
+test "positions are lowered no further than they have to be" {
+  spans = [Span { from: 1, to: 2, least: 1, most: 2 }, Span { from: 0, to: 1, least: 5, most: 7 }]
+  expect settle(spans, [0, 100, 100, 100]) == :settled([0, 7, 9, 100])
+}
+
+test "the answer is either positions that fit, or a loop that can't close" (drawn: List<Drawn>) {
+  spans = drawn.map(each => {
+    Span { from: each.from, to: each.to, least: each.least, most: each.least + each.width }
+  })
+
+  match settle(spans, [0, 0, 0, 0]) {
+    :settled(positions) => for span in spans {
+      expect span.least <= positions[span.to] - positions[span.from] <= span.most
+    }
+    :contradiction(moves) => {
+      var at = moves[0].start(spans), furthest: Length = 0
+      for move in moves {
+        span = spans[move.span]
+        expect at == if move.is_forward { span.from } else { span.to }
+        at = if move.is_forward { span.to } else { span.from }
+        furthest += if move.is_forward { span.most } else { -span.least }
+      }
+
+      expect at == moves[0].start(spans) and furthest < 0
+    }
+  }
+}
