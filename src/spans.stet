@@ -1,7 +1,7 @@
 // Finds positions that keep a set of distances within their limits, or a loop that shows that
 // there are none. This is the Bellman-Ford method for difference constraints. The graph library's
 // version has 32-bit costs, which can't hold a Length.
-import ./length { Length }
+import ./length { Length, Limits }
 
 // The position of `to`, minus that of `from`, has to be at least `least` and at most `most`.
 pub data Span { from: Size, to: Size, least: Length, most: Length }
@@ -11,7 +11,7 @@ pub fn Span.holds(self, positions: [Length]) -> Bool {
 }
 
 // The same span on an axis that points the other way.
-pub fn Span.mirrored(self) -> Span { Span { from: @to, to: @from, least: @least, most: @most } }
+fn Span.mirrored(self) -> Span { Span { from: @to, to: @from, least: @least, most: @most } }
 
 // A move along a span, by its index. A forward move goes from `from` to `to`.
 pub data Move { span: Size, is_forward: Bool }
@@ -37,6 +37,33 @@ pub fn settle(spans: [Span], take positions: List<Length>) -> Outcome {
   }
 
   :settled(positions)
+}
+
+// Returns how low and how high each of `count` positions can be, when the first is at 0. The spans
+// have to join them all, with no contradiction.
+pub fn extremes(spans: [Span], count: Size) -> List<Limits> {
+  require count > 0
+  claim result.size == count and result[0].low == 0 and result[0].high == 0
+  claim every span in spans {
+    span.least <= result[span.to].low - result[span.from].low <= span.most
+      and span.least <= result[span.to].high - result[span.from].high <= span.most
+  }
+
+  highs = highest(spans, count)
+  mirrored_lows = highest(spans.map(span => span.mirrored()), count)
+  List.filled_by(count, at => Limits { low: -mirrored_lows[at], high: highs[at] })
+}
+
+fn highest(spans: [Span], count: Size) -> List<Length> {
+  require count > 0
+  claim result.size == count and result[0] == 0
+  claim every span in spans { span.holds(result) }
+
+  beyond_any_chain = spans.sum(span => span.least.abs() + span.most.abs())
+  var start = List.filled(count, beyond_any_chain)
+  start[0] = 0
+  :settled(positions) = settle(spans, start) else panic("the spans have no contradiction")
+  positions.map(position => position - positions[0])
 }
 
 fn enforce(span: Span, index: Size, edit positions: [Length], edit lowered_by: [Move?]) {

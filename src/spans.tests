@@ -30,3 +30,12 @@ test "the answer is either positions that fit, or a loop that can't close" (draw
     }
   }
 }
+
+test "the extremes take every chain into account" {
+  spans = [
+    Span { from: 0, to: 1, least: 5, most: 7 },
+    Span { from: 2, to: 1, least: 8, most: 9 },
+    Span { from: 2, to: 0, least: 0, most: 2 },
+  ]
+  expect extremes(spans, 3).map(limits => (limits.low, limits.high)) == [(0, 0), (6, 7), (-2, -1)]
+}

@@ -1,0 +1,42 @@
+// Turns bands, which say how wide each feature's limits are, into the limits themselves.
+import ./drawing { Dimension, reference }
+import ./length { Length, Limits, is_whole, round_down }
+import ./spans { Span }
+
+// Whether the dimension is met even when its features are at opposite ends of their limits.
+pub spec fn is_guaranteed(dimension: Dimension, limits: [Limits]) -> Bool {
+  dimension.limits.low <= limits[dimension.to].low - limits[dimension.from].high
+    and limits[dimension.to].high - limits[dimension.from].low <= dimension.limits.high
+}
+
+// For each dimension, how far apart its features' low limits may be if they have these bands.
+pub fn spans_for(dimensions: [Dimension], bands: [Length]) -> List<Span> {
+  dimensions.map(dimension => span_for(dimension, bands))
+}
+
+fn span_for(dimension: Dimension, bands: [Length]) -> Span {
+  Dimension { from, to, .. } = dimension
+  allowed = dimension.limits.rounded_inward()
+  Span { from, to, least: allowed.low + bands[from], most: allowed.high - bands[to] }
+}
+
+// Puts each band halfway between the lowest and the highest place where it could be. The bands have
+// to fit, and every feature needs a chain.
+pub fn place(dimensions: [Dimension], bands: [Length]) -> List<Limits> {
+  require bands.size > 0
+  proved require every band in bands { is_whole(band) }
+  claim result.size == bands.size and result[reference].low == 0
+  claim every at, limits in result {
+    is_whole(limits.low) and limits.high == limits.low + bands[at]
+  }
+
+  claim every dimension in dimensions { is_guaranteed(dimension, result) }
+
+  // The lowest places fit together, and so do the highest, so their averages do. Rounding those all
+  // the same way can't take a distance past a whole micrometer.
+  extremes = spans.extremes(spans_for(dimensions, bands), bands.size)
+  List.filled_by(bands.size, at => {
+    low = round_down((extremes[at].low + extremes[at].high).floor_div(2))
+    Limits { low, high: low + bands[at] }
+  })
+}
