@@ -1,0 +1,82 @@
+// Divides the tolerances among the features.
+//
+// Each feature starts with the band that the shop can hold. The rest is dealt out like cards, a
+// micrometer to each feature in turn, until no feature can take another. The code deals many at a
+// time where it can, which gives the same result.
+import ./drawing { Dimension, reference }
+import ./length { Length, is_whole, micrometer }
+import ./placement
+import ./spans
+
+// Any feature but the reference edge, which is at 0 by definition.
+type Measured = Size where it != reference
+
+// Whether each band has only gained whole micrometers, and the reference edge's has gained none.
+pub spec fn is_widened(bands: [Length], earlier: [Length]) -> Bool {
+  bands.size == earlier.size and every at, band in bands {
+    band >= earlier[at]
+      and is_whole(band - earlier[at])
+      and (at != reference or band == earlier[at])
+  }
+}
+
+// Returns each feature's band. The `narrowest` bands have to fit, and every feature needs a chain.
+pub fn share(dimensions: [Dimension], narrowest: [Length]) -> List<Length> {
+  require narrowest.size > 0
+  claim is_widened(result, narrowest)
+
+  var deal = Deal { bands: copy narrowest, lows: List.filled(narrowest.size, 0) }
+  var growing = List.filled_by(narrowest.size - 1, index => Measured(index + 1)), rounds: Size = 1
+  while not growing.is_empty() {
+    invariant is_widened(deal.bands, narrowest)
+
+    if deal.try_to_widen(dimensions, growing, rounds) {
+      rounds *= 2
+    } else if rounds > 1 {
+      rounds /= 2
+    } else {
+      growing = deal.one_round(dimensions, growing)
+    }
+  }
+
+  deal.bands
+}
+
+type Deal {
+  bands: List<Length>,
+  lows: List<Length>,  // Where the bands last fitted, which is a good start for the next try.
+}
+
+// Widens the bands of all of these features, or of none if they wouldn't fit.
+fn Deal.try_to_widen(
+  edit self,
+  dimensions: [Dimension],
+  features: [Measured],
+  micrometers: Size,
+) -> Bool {
+  claim is_widened(@bands, old @bands)
+
+  var bands = @bands
+  for feature in features {
+    invariant is_widened(bands, @bands)
+
+    bands[feature] += micrometers * micrometer
+  }
+
+  :settled(lows) = spans.settle(placement.spans_for(dimensions, bands), @lows) else return false
+  @bands = bands
+  @lows = lows
+  true
+}
+
+// Offers a micrometer to each feature in turn, and returns those that took it. Bands never shrink,
+// so the others will never have room for one.
+fn Deal.one_round(edit self, dimensions: [Dimension], features: [Measured]) -> List<Measured> {
+  claim is_widened(@bands, old @bands)
+
+  if @try_to_widen(dimensions, features, 1) { return copy features }
+  if features.size <= 1 { return [] }
+  half = features.size / 2
+  earlier = @one_round(dimensions, features[..half])
+  earlier + @one_round(dimensions, features[half..])
+}
