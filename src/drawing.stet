@@ -1,5 +1,6 @@
 // What a drawing says, and what it means for a part to meet it.
 import ./length { Length, Limits }
+import ./spans { Span }
 
 // Every axis lists its reference edge as its first feature.
 pub const reference = 0
@@ -26,4 +27,13 @@ pub fn Axis.label(self, dimension: Dimension) -> Text {
 
 pub fn Dimension.other_end(self, feature: Size) -> Size {
   if feature == @to { @from } else { @to }
+}
+
+// The narrowest bands in whole micrometers that the shop can hold.
+pub fn Axis.narrowest_bands(self) -> List<Length> {
+  @features.map(feature => length.round_up(feature.hold))
+}
+
+pub fn Dimension.span(self) -> Span {
+  Span { from: @from, to: @to, least: @limits.low, most: @limits.high }
 }

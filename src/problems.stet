@@ -1,0 +1,115 @@
+// Finds and describes what keeps an axis from having limits.
+import ./chains { Chain }
+import ./drawing { Axis, Dimension, reference }
+import ./length { Length, Limits, show }
+import ./placement
+import ./spans { Span }
+
+pub type Problem =
+  | unchained(feature: Size)
+  | conflict(List<Leg>)   // No part could meet all the dimensions of this loop.
+  | too_tight(List<Leg>)  // A part could, but limits that ensure it are too narrow for the shop.
+
+// One dimension of a loop. A dimension that's too tight by itself is a loop out and back.
+pub data Leg { dimension: Dimension, is_forward: Bool }
+
+pub fn find(axis: Axis, feature_chains: [Chain?]) -> List<Problem> {
+  var found = List<Problem>()
+  for feature, chain in feature_chains {
+    if chain is none { found.push(:unchained(feature)) }
+  }
+
+  count = axis.features.size
+  var rest = chains.outward(axis, feature_chains)
+  while take_loop(edit rest, rest.map(dimension => dimension.span()), count) is some(legs) {
+    found.push(:conflict(legs))
+  }
+
+  // These come before longer loops, so that each is reported, and with the simplest cause.
+  bands = axis.narrowest_bands()
+  for dimension in axis.dimensions {
+    if is_too_tight(dimension, bands) {
+      found.push(:too_tight([
+        Leg { dimension, is_forward: true },
+        Leg { dimension, is_forward: false },
+      ]))
+    }
+  }
+
+  rest.retain(dimension => not is_too_tight(dimension, bands))
+  while take_loop(edit rest, placement.spans_for(rest, bands), count) is some(legs) {
+    found.push(:too_tight(legs))
+  }
+
+  found
+}
+
+fn is_too_tight(dimension: Dimension, bands: [Length]) -> Bool {
+  dimension.limits.rounded_inward().band() < bands[dimension.from] + bands[dimension.to]
+}
+
+// Finds a loop that can't close, given a span for each dimension. It removes the loop's last line,
+// so that the next call finds another.
+fn take_loop(
+  edit dimensions: List<Dimension>,
+  their_spans: [Span],
+  feature_count: Size,
+) -> List<Leg>? {
+  :contradiction(moves) = spans.settle(their_spans, List.filled(feature_count, 0)) else return none
+  legs = moves
+    .map(move => Leg { dimension: dimensions[move.span], is_forward: move.is_forward })
+    .sorted_by(leg => leg.dimension.line)
+  last_line = legs[legs.size - 1].dimension.line
+  dimensions.retain(dimension => dimension.line != last_line)
+  legs
+}
+
+// Returns a headline, and then any details on indented lines.
+pub fn Problem.describe(self, axis: Axis) -> Text {
+  details = match self {
+    :unchained(feature) => {
+      "{axis.features[feature].name} has no chain of dimensions to {axis.features[reference].name}"
+    }
+    :conflict(legs) => {
+      gap = -legs.sum(leg => leg.reach(leg.dimension.limits))
+      "these dimensions conflict, by {show(gap)} mm at best{describe_legs(axis, legs)}"
+    }
+    :too_tight(legs) => describe_tight_work(axis, legs)
+  }
+
+  "axis {axis.name}: {details}"
+}
+
+// How far up the axis the leg can go, if its dimension has these limits.
+fn Leg.reach(self, limits: Limits) -> Length {
+  if @is_forward { limits.high } else { -limits.low }
+}
+
+fn Leg.end(self) -> Size {
+  if @is_forward { @dimension.to } else { @dimension.from }
+}
+
+fn describe_legs(axis: Axis, legs: [Leg]) -> Text {
+  var text = ""
+  for leg in legs {
+    Limits { low, high } = leg.dimension.limits
+    bound = if leg.is_forward { "at most {show(high)}" } else { "at least {show(low)}" }
+    text.add("\n  line {leg.dimension.line}: {axis.label(leg.dimension)} is {bound}")
+  }
+
+  text
+}
+
+// The bands of a loop's features have to fit, all together, in the slack that the loop has.
+fn describe_tight_work(axis: Axis, legs: [Leg]) -> Text {
+  features = legs.map(leg => leg.end()).filter(feature => feature != reference).sorted()
+  names = features.map(feature => axis.features[feature].name).join(", ")
+  needs = features.map(feature => length.round_up(axis.features[feature].hold))
+  var needed = needs.map(need => show(need)).join(" + ")
+  if needs.size > 1 { needed.add(" = {show(needs.sum())}") }
+
+  slack = legs.sum(leg => leg.reach(leg.dimension.limits.rounded_inward()))
+  room = if slack < 0 { "no whole micrometer" } else { "{show(slack)} mm of band" }
+  "tighter work than the shop can hold is needed for {names}{describe_legs(axis, legs)}"
+    + "\n  that leaves {room}, and the shop needs {needed} mm"
+}
