@@ -20,6 +20,13 @@ pub data Axis { name: Text, features: List<Feature>, dimensions: List<Dimension>
       dimension.from < features.size and dimension.to < features.size
     }
 
+// A part is the true position of each feature.
+pub spec fn Axis.is_met_by(self, part: [Length]) -> Bool {
+  every dimension in @dimensions {
+    dimension.limits.allows(part[dimension.to] - part[dimension.from])
+  }
+}
+
 // Names a dimension as its line in the drawing does.
 pub fn Axis.label(self, dimension: Dimension) -> Text {
   "{@features[dimension.from].name} to {@features[dimension.to].name}"

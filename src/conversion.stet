@@ -1,0 +1,42 @@
+// Converts one axis of a drawing into limits from its reference edge.
+import ./chains
+import ./drawing { Axis, reference }
+import ./length { Length, Limits, is_whole }
+import ./placement { is_guaranteed }
+import ./problems { Problem }
+import ./sharing
+
+// `nominals` and `limits` have an item for each of the axis's features.
+pub type Conversion {
+  pub readonly axis: Axis,
+  pub readonly nominals: List<Length>,
+  pub readonly limits: List<Limits>,
+}
+  claim @limits.size == @axis.features.size
+  claim @limits[reference].low == 0
+  claim every limits in @limits { is_whole(limits.low) and is_whole(limits.high) }
+  claim every at, limits in @limits { limits.high - limits.low >= @axis.features[at].hold }
+  claim every dimension in @axis.dimensions { is_guaranteed(dimension, @limits) }
+
+pub data Refusal { problems: List<Problem> }
+
+pub fn convert(axis: Axis) -> Conversion {
+  claim if succeeds { result.axis == axis }
+
+  feature_chains = chains.follow(axis)
+  found = problems.find(axis, feature_chains)
+  if not found.is_empty() { fail Refusal { problems: found } }
+
+  nominals = feature_chains.map(chain => chain?.nominal else panic("a missing chain is a problem"))
+  dimensions = chains.outward(axis, feature_chains)
+  bands = sharing.share(dimensions, axis.narrowest_bands())
+  Conversion { axis, nominals, limits: placement.place(dimensions, bands) }
+}
+
+// A part is the true position of each feature, which needn't be a whole micrometer.
+pub proof fn accepted_parts_meet_the_drawing(conversion: Conversion, part: [Length]) {
+  require part.size == conversion.limits.size
+  require every at, limits in conversion.limits { limits.allows(part[at]) }
+
+  claim conversion.axis.is_met_by(part)
+}
