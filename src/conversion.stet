@@ -1,6 +1,6 @@
 // Converts one axis of a drawing into limits from its reference edge.
 import ./chains
-import ./drawing { Axis, reference }
+import ./drawing { Axis, Dimension, reference }
 import ./length { Length, Limits, is_whole }
 import ./placement { is_guaranteed }
 import ./problems { Problem }
@@ -31,6 +31,13 @@ pub fn convert(axis: Axis) -> Conversion {
   dimensions = chains.outward(axis, feature_chains)
   bands = sharing.share(dimensions, axis.narrowest_bands())
   Conversion { axis, nominals, limits: placement.place(dimensions, bands) }
+}
+
+// The sizes that a dimension can have on parts that are within the new limits.
+pub fn Conversion.accepted(self, dimension: Dimension) -> Limits {
+  from = @limits[dimension.from]
+  to = @limits[dimension.to]
+  Limits { low: to.low - from.high, high: to.high - from.low }
 }
 
 // A part is the true position of each feature, which needn't be a whole micrometer.

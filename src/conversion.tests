@@ -1,6 +1,7 @@
 // Compares conversions of small drawings with a slow model, which shares no code with them.
 import random
-import ./drawing { Dimension, Feature }
+import ./drawing { Feature }
+import ./tightening
 
 // The model counts in tenths of a micrometer, so that rounding matters.
 const tenth: Length = 100_000
@@ -34,10 +35,12 @@ fn sample_axis(drawn: [Drawn], holds: [Hold]) -> Axis {
   }
 }
 
-// Floyd and Warshall's method.
-fn can_all_hold(rules: [AtMost]) -> Bool {
+// For each two variables, the most that the second can be above the first, by Floyd and Warshall's
+// method.
+fn greatest_differences(rules: [AtMost]) -> List<List<Int>> {
   size = 2 * count
   var most = List.filled(size, List.filled(size, 1_000_000))
+  for at in 0..size { most[at][at] = 0 }
   for rule in rules {
     most[rule.from][rule.to] = min(most[rule.from][rule.to], rule.most)
   }
@@ -50,15 +53,22 @@ fn can_all_hold(rules: [AtMost]) -> Bool {
     }
   }
 
-  List.filled_by(size, at => most[at][at]).all(round_trip => round_trip >= 0)
+  most
 }
 
-fn some_part_exists(drawn: [Drawn]) -> Bool {
-  can_all_hold(drawn.flat_map(one => [
+fn can_all_hold(rules: [AtMost]) -> Bool {
+  most = greatest_differences(rules)
+  List.filled_by(most.size, at => most[at][at]).all(round_trip => round_trip >= 0)
+}
+
+fn part_rules(drawn: [Drawn]) -> List<AtMost> {
+  drawn.flat_map(one => [
     AtMost { from: one.from, to: one.to, most: one.high() },
     AtMost { from: one.to, to: one.from, most: -one.low() },
-  ]))
+  ])
 }
+
+fn some_part_exists(drawn: [Drawn]) -> Bool { can_all_hold(part_rules(drawn)) }
 
 // Whether there are safe limits, in whole micrometers, with at least these bands. Variable `at` is
 // a feature's low limit, and `count + at` is its high one.
@@ -130,13 +140,46 @@ fn check_against_model(drawn: [Drawn], holds: [Hold]) {
   expect conversion.limits.map(limits => Int(limits.band() / (10 * tenth)))
     == deal_one_at_a_time(drawn, needs)
   expect not accepts_a_bad_part(drawn, conversion.limits)
-
   for at in 1..count {
-    Limits { low, high } = conversion.limits[at]
-    for wider in [Limits { low: low - 10 * tenth, high }, Limits { low, high: high + 10 * tenth }] {
-      var loosened = copy conversion.limits
-      loosened[at] = wider
-      expect accepts_a_bad_part(drawn, loosened)
+    for side in tightening.Side.all {
+      expect accepts_a_bad_part(drawn, loosened(conversion.limits, at, side))
+    }
+  }
+
+  check_explanations(drawn, conversion)
+}
+
+// Moves one limit outward by a micrometer.
+fn loosened(take limits: List<Limits>, at: Int, side: tightening.Side) -> List<Limits> {
+  if side == :low { limits[at].low -= 10 * tenth } else { limits[at].high += 10 * tenth }
+  limits
+}
+
+fn check_explanations(drawn: [Drawn], conversion: Conversion) {
+  most = greatest_differences(part_rules(drawn))
+  found = tightening.find(conversion)
+  for at, limits in conversion.limits {
+    by_drawing = Limits { low: -most[at][0] * tenth, high: most[0][at] * tenth }
+    tighter = found.first_where(one => one.feature == at) else {
+      expect limits == by_drawing
+      continue
+    }
+
+    expect tighter.by_drawing == by_drawing
+    amounts: List<(tightening.Side, Length)> = [
+      (:low, limits.low - by_drawing.low),
+      (:high, by_drawing.high - limits.high),
+    ]
+    expect tighter.changes.map(change => (change.side, change.amount))
+      == amounts.filter(((_, amount)) => amount > 0)
+    for change in tighter.changes {
+      match change.cause {
+        :rounding => expect change.amount < 10 * tenth
+        :shares(dimension) => {
+          wider = loosened(conversion.limits, at, change.side)
+          expect accepts_a_bad_part([drawn[dimension.line]], wider)
+        }
+      }
     }
   }
 }

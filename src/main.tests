@@ -24,15 +24,47 @@ test "a drawing gets a table for each axis, from a file or from standard input" 
     a         20.000  19.950  20.050  0.100       0.020
     b         50.000  49.950  50.050  0.100       0.020
 
+    Tighter than the drawing:
+    a, which the drawing allows from 19.900 to 20.100
+      low is up 0.050: b may be as high as 50.050, and a to b is at most 30.100 (line 4)
+      high is down 0.050: b may be as low as 49.950, and a to b is at least 29.900 (line 4)
+    b, which the drawing allows from 49.800 to 50.200
+      low is up 0.150: a may be as high as 20.050, and a to b is at least 29.900 (line 4)
+      high is down 0.150: a may be as low as 19.950, and a to b is at most 30.100 (line 4)
+
+    How each tolerance is divided:
+    Line  Dimension           Drawing    Accepted parts         Shares  Unused
+       3  left to a  19.900 to 20.100  19.950 to 20.050  0.000 + 0.100   0.100
+       4  a to b     29.900 to 30.100  29.900 to 30.100  0.100 + 0.100   0.000
+
     Axis Y, in mm from base
 
     Feature  Nominal     Low    High   Band  Shop holds
     a         10.000  10.100  10.200  0.100       0.020  (nominal is outside the limits)
 
+    No limit is tighter than the drawing.
+
+    How each tolerance is divided:
+    Line  Dimension           Drawing    Accepted parts         Shares  Unused
+       6  base to a  10.100 to 10.200  10.100 to 10.200  0.000 + 0.100   0.000
+
     """
   with_tool(() => {
     expect run_command("plate") == CommandResult { stdout: expected }
     expect run_command("", input: plate) == CommandResult { stdout: expected }
+  })
+}
+
+test "limits from inches are rounded inward, and the report says so" with scenarios {
+  input = "units inch\nhold ±.0005\naxis Z from face\nface to step 1 ±.001"
+  with_tool(() => {
+    stdout = run_command("", input: input).stdout
+    expect stdout.contains("25.400  25.375  25.425  0.050      0.0254\n")
+    expect stdout.contains("""
+      step, which the drawing allows from 25.3746 to 25.4254
+        low is up 0.0004: rounded inward to a whole micrometer
+        high is down 0.0004: rounded inward to a whole micrometer
+      """)
   })
 }
 

@@ -2,14 +2,21 @@
 import unicode
 import ./chains
 import ./conversion { Conversion }
-import ./drawing { reference }
+import ./drawing { Dimension, reference }
 import ./length { show }
+import ./tightening { Change, Side }
 
 pub fn text(conversions: [Conversion]) -> Text { conversions.map(one => axis_text(one)).join("\n") }
 
 fn axis_text(converted: Conversion) -> Text {
   axis = converted.axis
-  "Axis {axis.name}, in mm from {axis.features[reference].name}\n\n{inspection_table(converted)}"
+  sections: List<Text> = [
+    "Axis {axis.name}, in mm from {axis.features[reference].name}\n",
+    inspection_table(converted),
+    tighter_limits(converted),
+    "How each tolerance is divided:\n{shares_table(converted)}",
+  ]
+  sections.join("\n")
 }
 
 fn inspection_table(converted: Conversion) -> Text {
@@ -25,6 +32,78 @@ fn inspection_table(converted: Conversion) -> Text {
   }
 
   unicode.format_table(rows, [:left, :right, :right, :right, :right, :right])
+}
+
+fn tighter_limits(converted: Conversion) -> Text {
+  found = tightening.find(converted)
+  if found.is_empty() { return "No limit is tighter than the drawing.\n" }
+
+  var lines = "Tighter than the drawing:\n"
+  for tighter in found {
+    name = converted.axis.features[tighter.feature].name
+    lines.add("{name}, which the drawing allows from {tighter.by_drawing.show()}\n")
+    for change in tighter.changes {
+      lines.add("  {describe_change(converted, tighter.feature, change)}\n")
+    }
+  }
+
+  lines
+}
+
+fn describe_change(converted: Conversion, feature: Size, change: Change) -> Text {
+  moved = match change.side {
+    :low => "low is up"
+    :high => "high is down"
+  }
+
+  cause = match change.cause {
+    :rounding => "rounded inward to a whole micrometer"
+    :shares(dimension) => describe_sharing(converted, feature, change.side, dimension)
+  }
+
+  "{moved} {show(change.amount)}: {cause}"
+}
+
+// A low limit is held up by how high the other feature may be, and a high one by how low.
+fn describe_sharing(
+  converted: Conversion,
+  feature: Size,
+  side: Side,
+  dimension: Dimension,
+) -> Text {
+  other = dimension.other_end(feature)
+  other_end = match side {
+    :low => "as high as {show(converted.limits[other].high)}"
+    :high => "as low as {show(converted.limits[other].low)}"
+  }
+
+  bound = match tightening.side_of(dimension, feature, side) {
+    :low => "at least {show(dimension.limits.low)}"
+    :high => "at most {show(dimension.limits.high)}"
+  }
+
+  "{converted.axis.features[other].name} may be {other_end}, "
+    + "and {converted.axis.label(dimension)} is {bound} (line {dimension.line})"
+}
+
+fn shares_table(converted: Conversion) -> Text {
+  var rows: List<List<Text>> = [
+    ["Line", "Dimension", "Drawing", "Accepted parts", "Shares", "Unused"],
+  ]
+  for dimension in converted.axis.dimensions {
+    accepted = converted.accepted(dimension)
+    shares = [dimension.from, dimension.to].map(feature => show(converted.limits[feature].band()))
+    rows.push([
+      "{dimension.line}",
+      converted.axis.label(dimension),
+      dimension.limits.show(),
+      accepted.show(),
+      shares.join(" + "),
+      show(dimension.limits.band() - accepted.band()),
+    ])
+  }
+
+  unicode.format_table(rows, [:right, :left, :right, :right, :right, :right])
 }
 
 // Returns a line for each loop that can close, but not at its nominal sizes, which may be a typo.
