@@ -10,6 +10,7 @@ import ./report
 // Converts a drawing's chained dimensions into limits from one reference edge for each axis.
 data Options {
   drawing: cli.File?,  // the drawing to convert, or else standard input
+  csv: Bool,           // write only the inspection table, as CSV
 }
 
 Options is cli.Cli { drawing as "DRAWING" }
@@ -46,7 +47,8 @@ fn run(options: Options) {
     for warning in report.warnings(converted) { io.print_error("chaindim: warning: {warning}") }
   }
 
-  io.with_stdout(add => add(report.text(conversions))) catch e {
+  output = if options.csv { report.csv_text(conversions) } else { report.text(conversions) }
+  io.with_stdout(add => add(output)) catch e {
     fail Failure.write_failed("the output is incomplete: {e.text()}")
   }
 }

@@ -68,6 +68,20 @@ test "limits from inches are rounded inward, and the report says so" with scenar
   })
 }
 
+test "--csv writes one table for all the axes" with scenarios {
+  rows = [
+    "axis,reference,feature,nominal_mm,low_mm,high_mm",
+    "X,left,a,20.000,19.950,20.050",
+    "X,left,b,50.000,49.950,50.050",
+    "Y,base,a,10.000,10.100,10.200",
+    `Y,base,"Ø6,5",-3.000,-3.100,-2.900`,
+  ]
+  with_tool(() => {
+    expect run_command("--csv", input: plate + "Ø6,5 to base 3 ±0.1")
+      == CommandResult { stdout: rows.join("\r\n") + "\r\n" }
+  })
+}
+
 test "a problem on one axis means no limits on any" with scenarios {
   stderr = """
     axis Y: c has no chain of dimensions to base
@@ -76,7 +90,8 @@ test "a problem on one axis means no limits on any" with scenarios {
 
     """
   with_tool(() => {
-    expect run_command("", input: plate + "c to d 1 ±1") == CommandResult { exit_code: 1, stderr }
+    expect run_command(each("", "--csv"), input: plate + "c to d 1 ±1")
+      == CommandResult { exit_code: 1, stderr }
   })
 }
 

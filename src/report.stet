@@ -1,4 +1,5 @@
-// Lays out conversions for people to read.
+// Lays out conversions, as a report for people or as CSV for the inspection system.
+import csv
 import unicode
 import ./chains
 import ./conversion { Conversion }
@@ -104,6 +105,28 @@ fn shares_table(converted: Conversion) -> Text {
   }
 
   unicode.format_table(rows, [:right, :left, :right, :right, :right, :right])
+}
+
+pub fn csv_text(conversions: [Conversion]) -> Text {
+  var writer = csv.Writer.for_programs(',')
+  writer.write_row(["axis", "reference", "feature", "nominal_mm", "low_mm", "high_mm"])
+  for converted in conversions {
+    axis = converted.axis
+    for at, limits in converted.limits {
+      if at == reference { continue }
+      for name in [axis.name, axis.features[reference].name, axis.features[at].name] {
+        writer.write_cell(name)
+      }
+
+      for size in [converted.nominals[at], limits.low, limits.high] {
+        writer.write_cell(show(size))
+      }
+
+      writer.end_row()
+    }
+  }
+
+  writer.take_text()
 }
 
 // Returns a line for each loop that can close, but not at its nominal sizes, which may be a typo.
