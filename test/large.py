@@ -1,0 +1,81 @@
+#!/usr/bin/env python3
+"""Runs large drawings through the built program, and checks the printed limits with exact fractions.
+
+An argument sets the number of features on each axis.
+"""
+import csv
+import os
+import random
+import subprocess
+import sys
+import time
+from fractions import Fraction
+
+COUNT = int(sys.argv[1]) if len(sys.argv) > 1 else 1000
+MICROMETER = Fraction(1, 1000)
+INCH = Fraction("25.4")
+HOLD = 2 * Fraction("0.0002") * INCH
+
+rng = random.Random(1)
+chain = [(at - 1, at) for at in range(1, COUNT)]
+tree = [(rng.randrange(at), at) for at in range(1, COUNT)]
+SHAPES = {
+    "chain": chain,
+    "ring": chain + [(0, COUNT - 1)],
+    "tree": tree,
+    "fan": chain + [(0, at) for at in range(2, COUNT)],
+    "web": tree + [sorted(rng.sample(range(COUNT), 2)) for _ in range(COUNT)],
+}
+
+
+def inches(count):
+    """Formats a count of hundred-thousandths of an inch."""
+    return f"{count // 100000}.{count % 100000:05}"
+
+
+def run(lines, *options):
+    command = [os.environ["PROGRAM"], *options]
+    return subprocess.run(command, input="\n".join(lines), capture_output=True, encoding="utf-8")
+
+
+def check(shape, pairs):
+    lines, dimensions = ["units inch", "hold ±.0002", "axis X from f0"], []
+    for start, end in rng.sample(pairs, len(pairs)):
+        above, below = inches(rng.randrange(50, 2000)), inches(rng.randrange(50, 2000))
+        size = end - start
+        lines.append(f"f{start} to f{end} {size} +{above} -{below}")
+        low, high = (size - Fraction(below)) * INCH, (size + Fraction(above)) * INCH
+        dimensions.append((f"f{start}", f"f{end}", low, high))
+
+    began = time.monotonic()
+    table = run(lines, "--csv")
+    print(f"{shape}: {time.monotonic() - began:.2f} s")
+    assert (table.returncode, table.stderr) == (0, ""), table.stderr
+
+    limits = {}
+    for row in csv.DictReader(table.stdout.splitlines()):
+        low, high = Fraction(row["low_mm"]), Fraction(row["high_mm"])
+        assert low % MICROMETER == 0 and high % MICROMETER == 0 and high - low >= HOLD, row
+        assert Fraction(row["nominal_mm"]) == int(row["feature"][1:]) * INCH, row
+        limits[row["feature"]] = (low, high)
+    assert len(limits) == COUNT - 1
+
+    could_widen = {(name, side) for name in limits for side in ("low", "high")}
+    limits["f0"] = (0, 0)
+    for start, end, low, high in dimensions:
+        spare_below = limits[end][0] - limits[start][1] - low
+        spare_above = high - (limits[end][1] - limits[start][0])
+        assert spare_below >= 0 and spare_above >= 0, (start, end)
+        if spare_below < MICROMETER:
+            could_widen -= {(end, "low"), (start, "high")}
+        if spare_above < MICROMETER:
+            could_widen -= {(end, "high"), (start, "low")}
+    assert not could_widen, could_widen
+
+    assert run(lines).returncode == 0
+    refused = run(lines + [f"f0 to f{COUNT - 1} 1 ±.01"])
+    assert (refused.returncode, refused.stdout) == (1, "") and "conflict" in refused.stderr
+
+
+for shape, pairs in SHAPES.items():
+    check(shape, pairs)
