@@ -117,6 +117,6 @@ fn parse_deviation(text: Str, unit: Unit) -> Length {
 
 fn parse_number(text: Str, unit: Unit) -> Length {
   length.read(text.trim(), unit) else fail expected(
-    "a number below 92 billion with at most {length.max_places} decimal places, not '{text.trim()}'"
+    "a number up to 92 billion with at most {length.max_places} decimal places, not '{text.trim()}'"
   )
 }
