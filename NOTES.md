@@ -17,3 +17,23 @@
 5. A drawing is refused only if no limits could keep the rules above.
 6. No tolerance is wasted: no limit could be a micrometer wider without breaking a dimension.
 7. Every limit that's tighter than the drawing is shown, with its cause.
+
+## Other rules
+- A name is one word, and case matters. It can't begin with `#`, and a comment needs a space after
+  its `#`, so that `#1 to #2 …` is refused and not skipped.
+- A distance is never negative, so the feature that's lower on the axis comes first. A feature
+  that's before the reference edge has a negative position.
+- A number has at most 8 decimal places and goes up to 92 billion. It's never rounded as it's read.
+- A feature is on an axis only if a dimension there names it.
+- The reference edge is at exactly 0, takes no share of a tolerance, and isn't in the tables.
+- A `hold` line covers the whole file, wherever it is. The most specific wins: feature and axis,
+  then feature, then axis, then neither. One that names an unknown feature or axis is refused.
+- A hold's band is rounded up to a whole micrometer before it's used.
+- When micrometers don't divide evenly, the features that are named first get the odd ones.
+- A band with room to move is put halfway between its lowest and highest places, rounding down.
+- A nominal position is the sum along the shortest chain, and is shown unrounded. A dimension with
+  two limits counts as their middle. The nominal can be outside the new limits.
+- A limit is "tighter" if it's inside the range that the feature has on parts that meet the drawing.
+- Every feature with no chain, and every dimension that's too tight by itself, is reported in one
+  run. A loop that runs through the last line of a reported one may only show up once that's mended.
+- Warnings go to standard error, and don't change the exit code.
