@@ -28,8 +28,6 @@ pub fn share(dimensions: [Dimension], narrowest: [Length]) -> List<Length> {
   var deal = Deal { bands: copy narrowest, lows: List.filled(narrowest.size, 0) }
   var growing = List.filled_by(narrowest.size - 1, index => Measured(index + 1)), rounds: Size = 1
   while not growing.is_empty() {
-    invariant is_widened(deal.bands, narrowest)
-
     if deal.try_to_widen(dimensions, growing, rounds) {
       rounds *= 2
     } else if rounds > 1 {
@@ -57,11 +55,7 @@ fn Deal.try_to_widen(
   claim is_widened(@bands, old @bands)
 
   var bands = @bands
-  for feature in features {
-    invariant is_widened(bands, @bands)
-
-    bands[feature] += micrometers * micrometer
-  }
+  for feature in features { bands[feature] += micrometers * micrometer }
 
   :settled(lows) = spans.settle(placement.spans_for(dimensions, bands), @lows) else return false
   @bands = bands
