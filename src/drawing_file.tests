@@ -66,3 +66,135 @@ test "what the shop can hold is never guessed" {
   expect refusal("axis X from a\na to b 1 ±1")
     == "1: no line such as 'hold ±0.01' says what the shop can hold for b on X"
 }
+
+test "a unit lasts until the next one, even past a new axis" {
+  axes = parse("""
+    units inch
+    hold ±0.01 on X
+    axis X from edge
+    edge to a 1.99..2.01
+    axis Y from edge
+    edge to a 1.99..2.01
+    units mm
+    hold ±0.01 on Y
+    edge to b 1.99..2.01
+    """)
+  expect axes.map(axis => axis.dimensions.map(dimension => dimension.limits.show()))
+    == [["50.546 to 51.054"], ["50.546 to 51.054", "1.990 to 2.010"]]
+  expect axes.map(axis => axis.features[1].hold / micrometer) == [508, 20]
+}
+
+test "of any set of holds that cover a feature, the most specific wins" {
+  scopes = ["for a on X", "for a", "on X", ""]
+  chosen = each(1..16)
+  given = [0, 1, 2, 3].filter(rank => (chosen >> rank) % 2 == 1)
+  var lines = given.map(rank => "hold ±{rank + 1} {scopes[rank]}")
+  lines.insert(each(0, 1), "axis X from edge\nedge to a 1 ±1")
+  if each(false, true) { lines.reverse() }
+  expect parse(lines.join("\n"))[0].features[1].hold == (given[0] + 1) * 2000 * micrometer
+}
+
+// The rest of this file writes out generated drawings, and works out by itself what they say.
+type Name = edge | a | b | c
+type Places = Int where 0 <= it <= 8
+data Number { digits: u32, places: Places }
+
+type Written =
+  | even(size: Number, error: Number)
+  | uneven(size: Number, above: Number, below: Number)
+  | oversize(size: Number, least: Number, most: Number)
+  | two_limits(Number, Number)
+
+type Line = units(Unit) | axis(edge: Name) | dimension(Name, Name, Written) | comment | blank
+
+// A dimension as its line, its features' names, its nominal size, and its low and high limits.
+type Said = (Int, Text, Text, Length, Length, Length)
+
+data SaidAxis { name: Text, edge: Text, dimensions: List<Said> = [] }
+
+fn Number.text(self) -> Text {
+  digits = Int(@digits).zero_pad(@places + 1)
+  point = digits.size - @places
+  if @places == 0 { digits } else { "{digits[..point]}.{digits[point..]}" }
+}
+
+fn Number.picometers(self, unit: Unit) -> Length {
+  whole: Length = if unit == :inch { 25_400_000_000 } else { 1_000_000_000 }
+  whole * i128(@digits) / i128(Int(10).pow(@places))
+}
+
+// Returns the text, the nominal size, and the low and high limits.
+fn Written.meaning(self, unit: Unit) -> (Text, Length, Length, Length) {
+  match self {
+    :even(size, error) => {
+      (nominal, either_way) = (size.picometers(unit), error.picometers(unit))
+      ("{size.text()} ±{error.text()}", nominal, nominal - either_way, nominal + either_way)
+    }
+    :uneven(size, above, below) => {
+      nominal = size.picometers(unit)
+      (low, high) = (nominal - below.picometers(unit), nominal + above.picometers(unit))
+      ("{size.text()} +{above.text()} -{below.text()}", nominal, low, high)
+    }
+    :oversize(size, one, other) => {
+      nominal = size.picometers(unit)
+      ends = [one, other].map(number => nominal + number.picometers(unit)).sorted()
+      ("{size.text()} +{one.text()} +{other.text()}", nominal, ends[0], ends[1])
+    }
+    :two_limits(one, other) => {
+      ends = [one, other].sorted_by(number => number.picometers(unit))
+      (low, high) = (ends[0].picometers(unit), ends[1].picometers(unit))
+      ("{ends[0].text()}..{ends[1].text()}", (low + high) / 2, low, high)
+    }
+  }
+}
+
+fn as_said(axis: Axis) -> SaidAxis {
+  dimensions = axis.dimensions.map(one => {
+    (from, to) = (axis.features[one.from].name, axis.features[one.to].name)
+    (one.line, from, to, one.nominal, one.limits.low, one.limits.high)
+  })
+
+  SaidAxis { name: axis.name, edge: axis.features[0].name, dimensions }
+}
+
+test "every axis and dimension is read as it was written" (lines: List<Line>, first: Written) {
+  var text: List<Text> = ["hold ±1"], unit = Unit.mm, said = List<SaidAxis>()
+
+  // An axis needs a dimension, so each is given one.
+  for line in [Line.axis(:edge)] + lines {
+    steps: List<Line> = if line is :axis(_) { [line, :dimension(:a, :b, first)] } else { [line] }
+    for step in steps {
+      match step {
+        :units(next) => {
+          unit = next
+          text.push("units {next.name}")
+        }
+        :axis(origin) => {
+          text.push("axis X{said.size} from {origin.name}")
+          said.push(SaidAxis { name: "X{said.size}", edge: origin.name })
+        }
+        :dimension(from, to, written) => if from != to {
+          (distance, nominal, low, high) = written.meaning(unit)
+          text.push("{from.name} to {to.name} {distance}")
+          said[said.size - 1].dimensions.push((text.size, from.name, to.name, nominal, low, high))
+        }
+        :comment => text.push("# a to b 1 ±1")
+        :blank => text.push("")
+      }
+    }
+  }
+
+  axes = parse(text.join("\n"))
+  expect axes.map(axis => as_said(axis)) == said
+
+  // A name stands for one feature, and an axis has no feature that it doesn't name.
+  for at, axis in axes {
+    var named: List<Text> = [said[at].edge]
+    for (_, from, to, _, _, _) in said[at].dimensions {
+      named.push_unique(from)
+      named.push_unique(to)
+    }
+
+    expect axis.features.map(feature => feature.name) == named
+  }
+}

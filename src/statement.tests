@@ -46,3 +46,29 @@ test "units are named" {
   expect parse("units inch", :mm) == :units(:inch)
   expect parse("units feet", :mm) fails Mistake { .. }
 }
+
+test "every number on a line is in the current unit" {
+  expect shown_distance(each("2 ±0.01", "2 +0.01 -0.01", "1.99..2.01"), :inch)
+    == "50.800: 50.546 to 51.054"
+  expect parse("hold ±0.01", :inch) == :hold(Scope {}, 508 * length.micrometer)
+}
+
+test "two limits may be equal, and their middle is exact" {
+  expect shown_distance("2..2") == "2.000: 2.000 to 2.000"
+  expect shown_distance("0..0.00000001") == "0.000000005: 0.000 to 0.00000001"
+}
+
+test "a line with words left over or missing is refused, and not skipped" {
+  line = each(
+    "a to b 20 ±0.1 mm",
+    "a to b 20 +0.2 -0.1 0",
+    "a to b 1..2 3",
+    "a to b",
+    "a b 20 ±0.1",
+    "units",
+    "units inch mm",
+    "axis X from a b",
+    "hold ±0.01 on X for a",
+  )
+  expect parse(line, :mm) fails Mistake { .. }
+}
