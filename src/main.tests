@@ -55,6 +55,34 @@ test "a drawing gets a table for each axis, from a file or from standard input" 
   })
 }
 
+test "a feature that's before the reference edge keeps its minus signs" with scenarios {
+  input = "hold ±0.01\naxis X from face\nlug to face 3 +0.2 -0.1\ntip to lug 0.5 ±0.1"
+  stdout = """
+    Axis X, in mm from face
+
+    Feature  Nominal     Low    High   Band  Shop holds
+    lug       -3.000  -3.100  -3.000  0.100       0.020
+    tip       -3.500  -3.600  -3.500  0.100       0.020
+
+    Tighter than the drawing:
+    lug, which the drawing allows from -3.200 to -2.900
+      low is up 0.100: tip may be as high as -3.500, and tip to lug is at least 0.400 (line 4)
+      high is down 0.100: tip may be as low as -3.600, and tip to lug is at most 0.600 (line 4)
+    tip, which the drawing allows from -3.800 to -3.300
+      low is up 0.200: lug may be as high as -3.000, and tip to lug is at most 0.600 (line 4)
+      high is down 0.200: lug may be as low as -3.100, and tip to lug is at least 0.400 (line 4)
+
+    How each tolerance is divided:
+    Line  Dimension           Drawing  Accepted parts         Shares  Unused
+       3  lug to face  2.900 to 3.200  3.000 to 3.100  0.100 + 0.000   0.200
+       4  tip to lug   0.400 to 0.600  0.400 to 0.600  0.100 + 0.100   0.000
+
+    """
+  with_tool(() => {
+    expect run_command("", input: input) == CommandResult { stdout }
+  })
+}
+
 test "limits from inches are rounded inward, and the report says so" with scenarios {
   input = "units inch\nhold ±.0005\naxis Z from face\nface to step 1 ±.001"
   with_tool(() => {

@@ -11,14 +11,18 @@ pub type Place = Int where 0 <= it < count
 pub type Deviation = Int where -20 <= it <= 150
 pub type Hold = Int where 1 <= it <= 35
 
-// A dimension between features that are nominally 10 micrometers apart for each place.
+// Where each feature nominally is. Two of them are before the reference edge.
+pub const nominals = [0, 100, -100, 20_300, -12_000]
+
+// A dimension between two of those features.
 pub data Drawn { from: Place, to: Place, below: Deviation, above: Deviation }
 
 // Variable `to`, minus variable `from`, is at most `most`.
 pub data AtMost { from: Int, to: Int, most: Int }
 
-pub fn Drawn.low(self) -> Int { 100 * (@to - @from) + min(-@below, @above) }
-pub fn Drawn.high(self) -> Int { 100 * (@to - @from) + max(-@below, @above) }
+fn Drawn.nominal(self) -> Int { nominals[@to] - nominals[@from] }
+pub fn Drawn.low(self) -> Int { @nominal() + min(-@below, @above) }
+pub fn Drawn.high(self) -> Int { @nominal() + max(-@below, @above) }
 
 pub fn sample_axis(drawn: [Drawn], holds: [Hold]) -> Axis {
   Axis {
@@ -29,8 +33,7 @@ pub fn sample_axis(drawn: [Drawn], holds: [Hold]) -> Axis {
     dimensions: List.filled_by(drawn.size, line => {
       one = drawn[line]
       limits = Limits { low: one.low() * tenth, high: one.high() * tenth }
-      nominal = 100 * (one.to - one.from) * tenth
-      Dimension { line, from: one.from, to: one.to, nominal, limits }
+      Dimension { line, from: one.from, to: one.to, nominal: one.nominal() * tenth, limits }
     }),
   }
 }
@@ -131,4 +134,10 @@ pub fn roomy_drawing(seed: u64) -> (List<Drawn>, List<Hold>) {
   }
 
   (drawn, List.filled_by(count, _ => Hold(1 + rng.below(35))))
+}
+
+// Formats tenths of a micrometer as millimeters.
+pub fn mm(tenths: Int) -> Text {
+  sign = if tenths < 0 { "-" } else { "" }
+  "{sign}{tenths.abs() / 10_000}.{(tenths.abs() % 10_000).zero_pad(4).trim_suffix("0")}"
 }
