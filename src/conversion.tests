@@ -77,3 +77,8 @@ test "a sound drawing is converted as the model says" (seed: u64) {
   (drawn, holds) = model.roomy_drawing(seed)
   check_against_model(drawn, holds)
 }
+
+test "a cramped drawing is refused or converted as the model says" (seed: u64) {
+  (drawn, holds) = model.cramped_drawing(seed)
+  check_against_model(drawn, holds)
+}

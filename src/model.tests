@@ -141,3 +141,18 @@ pub fn mm(tenths: Int) -> Text {
   sign = if tenths < 0 { "-" } else { "" }
   "{sign}{tenths.abs() / 10_000}.{(tenths.abs() % 10_000).zero_pad(4).trim_suffix("0")}"
 }
+
+// These have many loops, and limits that often leave out the nominal size, so that loops conflict
+// or are too tight by a few micrometers.
+pub fn cramped_drawing(seed: u64) -> (List<Drawn>, List<Hold>) {
+  var rng = random.new(seed), drawn = List<Drawn>()
+  for _ in 0..2 + rng.below(8) {
+    from = rng.below(count)
+    to = (from + 1 + rng.below(count - 1)) % count
+    (near, far) = (rng.below(31) - 20, 20 + rng.below(131))
+    (below, above) = if rng.below(2) == 0 { (near, far) } else { (far, near) }
+    drawn.push(Drawn { from, to, below, above })
+  }
+
+  (drawn, List.filled_by(count, _ => Hold(1 + rng.below(35))))
+}

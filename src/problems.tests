@@ -1,3 +1,4 @@
+import ./model { Drawn, Hold, count, mm }
 import ./samples { axis_of }
 
 fn described(lines: [Str]) -> Text {
@@ -60,4 +61,100 @@ test "problems of every kind are found in one run, even where there's no chain" 
     "edge to a 1 ±0.1", "edge to a 2 ±0.1", "b to c 1 ±0.1", "c to b 1 ±0.1", "a to d 1 ±0",
   ])
   expect (text.count("no chain"), text.count("conflict"), text.count("tighter work")) == (2, 2, 1)
+}
+
+test "a conflict's figure comes from the drawing's own limits, and not from rounded ones" {
+  expect described(["units inch", "edge to a 1 ±0.001", "edge to a 1.003 ±0.001"]) == """
+    axis X: these dimensions conflict, by 0.0254 mm at best
+      line 4: edge to a is at most 25.4254
+      line 5: edge to a is at least 25.4508
+    """
+}
+
+// One line of a reported loop, as the model's drawing has it. `most` is how far up the axis it
+// goes.
+data Step { start: Int, end: Int, most: Int, text: Text }
+
+// Expects the legs to be a single loop, in the order of their lines.
+fn steps_of(drawn: [Drawn], legs: [Leg]) -> List<Step> {
+  expect legs.map(leg => leg.dimension.line).is_sorted()
+  steps = legs.map(leg => {
+    one = drawn[leg.dimension.line]
+    label = "\n  line {leg.dimension.line}: f{one.from} to f{one.to} is at"
+    if leg.is_forward {
+      Step { start: one.from, end: one.to, most: one.high(), text: "{label} most {mm(one.high())}" }
+    } else {
+      Step { start: one.to, end: one.from, most: -one.low(), text: "{label} least {mm(one.low())}" }
+    }
+  })
+
+  var at = steps[0].start, visited = Set<Int>()
+  for _ in steps {
+    at = steps.first_where(step => step.start == at)?.end else panic("the loop has a gap")
+    visited.add(at)
+  }
+
+  expect at == steps[0].start and visited.size == steps.size
+  steps
+}
+
+fn conflict_text(steps: [Step]) -> Text {
+  gap = -steps.sum(step => step.most)
+  expect gap > 0
+  "these dimensions conflict, by {mm(gap)} mm at best{steps.map(step => step.text).join("")}"
+}
+
+// `needs` is each feature's band in whole micrometers.
+fn tight_work_text(steps: [Step], needs: [Int]) -> Text {
+  features = List.filled_by(count - 1, at => at + 1).filter(at => steps.any(one => one.start == at))
+  room = steps.sum(step => step.most.floor_div(10))
+  total = features.sum(at => needs[at])
+  expect room < total
+
+  names = features.map(at => "f{at}").join(", ")
+  leaves = if room < 0 { "no whole micrometer" } else { "{mm(10 * room)} mm of band" }
+  parts = features.map(at => mm(10 * needs[at])).join(" + ")
+  needed = if features.size == 1 { parts } else { "{parts} = {mm(10 * total)}" }
+  "tighter work than the shop can hold is needed for {names}{steps.map(one => one.text).join("")}"
+    + "\n  that leaves {leaves}, and the shop needs {needed} mm"
+}
+
+fn check_refusal(drawn: [Drawn], holds: [Hold]) {
+  axis = model.sample_axis(drawn, holds)
+  needs = List.filled_by(count, at => if at == 0 { 0 } else { holds[at].ceil_div(10) })
+  var loops = List<List<Int>>(), too_tight_alone = List<Int>()
+  for problem in find(axis, chains.follow(axis)) {
+    expected = match problem {
+      :unchained(at) => "f{at} has no chain of dimensions to f0"
+      :conflict(legs) => conflict_text(steps_of(drawn, legs))
+      :too_tight(legs) => tight_work_text(steps_of(drawn, legs), needs)
+    }
+
+    expect problem.describe(axis) == "axis X: {expected}"
+    if problem is :conflict(legs) | :too_tight(legs) {
+      lines = legs.map(leg => leg.dimension.line)
+      expect not loops.has(lines)
+      loops.push(lines)
+      if lines[0] == lines[1] { too_tight_alone.push(lines[0]) }
+
+      // The lines of a conflict are enough to show it, and those of tight work aren't a conflict.
+      expect model.some_part_exists(lines.map(line => drawn[line])) == (problem is :too_tight(_))
+    }
+  }
+
+  all_lines = List.filled_by(drawn.size, line => line)
+  expect too_tight_alone == all_lines.filter(line => not model.limits_exist([drawn[line]], needs))
+
+  // A loop that wasn't reported runs through the last line of one that was.
+  rest = all_lines.filter(line => not loops.any(lines => lines.last() == line))
+  expect model.limits_exist(rest.map(line => drawn[line]), needs)
+}
+
+test "every line and figure of a refusal is true" (drawn: List<Drawn>, holds: [Hold; 5]) {
+  check_refusal(drawn.filter(one => one.from != one.to), holds)
+}
+
+test "every line and figure is true when loops only just miss" (seed: u64) {
+  (drawn, holds) = model.cramped_drawing(seed)
+  check_refusal(drawn, holds)
 }
