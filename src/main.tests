@@ -123,6 +123,64 @@ test "a problem on one axis means no limits on any" with scenarios {
   })
 }
 
+// An axis of each kind, whose reference edge is `e`.
+table Sample | dimensions: Str                | problem_count: Int {
+  sound      | "e to a 1 ±0.1\ne to b 2 ±0.1" | 0
+  unchained  | "e to a 1 ±0.1\nb to c 2 ±0.1" | 2
+  conflict   | "e to a 1 ±0.1\ne to a 2 ±0.1" | 1
+  too_tight  | "e to a 1 ±0.1\ne to b 2 ±0"   | 1
+}
+
+fn Sample.problems(self, axis: Str, first_line: Int) -> Text {
+  match self {
+    :sound => ""
+    :unchained => """
+      axis {axis}: b has no chain of dimensions to e
+      axis {axis}: c has no chain of dimensions to e
+
+      """
+    :conflict => """
+      axis {axis}: these dimensions conflict, by 0.800 mm at best
+        line {first_line}: e to a is at most 1.100
+        line {first_line + 1}: e to a is at least 1.900
+
+      """
+    :too_tight => """
+      axis {axis}: tighter work than the shop can hold is needed for b
+        line {first_line + 1}: e to b is at most 2.000
+        line {first_line + 1}: e to b is at least 2.000
+        that leaves 0.000 mm of band, and the shop needs 0.020 mm
+
+      """
+  }
+}
+
+test "every axis's problems are reported, or else every axis gets a table" with scenarios {
+  samples = [each(Sample.all), each(Sample.all), each(Sample.all)]
+  var input = "hold ±0.01\n", stderr = ""
+  for at, sample in samples {
+    input.add("axis X{at} from e\n{sample.dimensions}\n")
+    stderr.add(sample.problems("X{at}", 3 * at + 3))
+  }
+
+  total = samples.sum(sample => sample.problem_count)
+  stderr.add("chaindim: {total} problem{if total == 1 { "" } else { "s" }}, ")
+  stderr.add("so no limits were written\n")
+  with_tool(() => {
+    (as_report, as_csv) = (run_command("", input: input), run_command("--csv", input: input))
+    if total > 0 {
+      expect as_report == CommandResult { exit_code: 1, stderr }
+      expect as_csv == as_report
+    } else {
+      expect (as_report.exit_code, as_csv.exit_code) == (0, 0)
+      for at in 0..3 {
+        expect as_report.stdout.count("Axis X{at}, in mm from e\n") == 1
+        expect as_csv.stdout.count("X{at},e,") == 2
+      }
+    }
+  })
+}
+
 test "a loop whose nominal sizes don't add up is converted, with a warning" with scenarios {
   with_tool(() => {
     outcome = run_command("", input: plate + "base to a 10.15 ±0.1")
@@ -130,6 +188,21 @@ test "a loop whose nominal sizes don't add up is converted, with a warning" with
     expect outcome.stderr
       == "chaindim: warning: line 7: base to a is nominally 10.150 mm, "
         + "but other dimensions make it 10.000 mm\n"
+  })
+}
+
+test "every such loop gets its warning, and none is written into the CSV" with scenarios {
+  loops = "e to a 1 ±1\ne to a 1.1 ±1\ne to a 0.9 ±1\n"
+  input = "hold ±0.01\naxis X from e\n{loops}axis Y from e\n{loops}"
+  stdout = "axis,reference,feature,nominal_mm,low_mm,high_mm\r\n"
+    + "X,e,a,1.000,0.100,1.900\r\nY,e,a,1.000,0.100,1.900\r\n"
+  warnings = [(4, "1.100"), (5, "0.900"), (8, "1.100"), (9, "0.900")].map(((line, size)) => {
+    "chaindim: warning: line {line}: e to a is nominally {size} mm, "
+      + "but other dimensions make it 1.000 mm\n"
+  })
+
+  with_tool(() => {
+    expect run_command("--csv", input: input) == CommandResult { stdout, stderr: warnings.join("") }
   })
 }
 
@@ -142,6 +215,9 @@ test "input that can't be read exits with 2" with scenarios {
       stderr: "chaindim: line 7: expected 'axis NAME from EDGE'\n",
     }
 
+    expect run_command("", input: "# nothing")
+      == CommandResult { exit_code: 2, stderr: "chaindim: the drawing has no axis\n" }
+    expect run_command("plate --inch").exit_code == 2
     expect run_command("--help").stdout.contains("usage")
   })
 }
