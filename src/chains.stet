@@ -8,28 +8,108 @@ pub data Chain { nominal: Length, depth: Size }
 // Returns each feature's chain, or none if it has none. Of equally short ones, it takes the first
 // that it meets, trying each feature's dimensions in the drawing's order.
 pub fn follow(axis: Axis) -> List<Chain?> {
-  var touching = List.filled(axis.features.size, List<Dimension>())
-  for dimension in axis.dimensions {
-    touching[dimension.from].push(dimension)
-    touching[dimension.to].push(dimension)
-  }
+  claim result.size == axis.features.size
+  claim every feature, chain in result { (chain is not none) == axis.has_chain_to(feature) }
 
+  touching = dimensions_by_feature(axis)
   var chains = List<Chain?>.filled(axis.features.size, none), waiting = Deque<(Size, Chain)>()
   start = Chain { nominal: 0, depth: 0 }
   chains[reference] = start
   waiting.push_back((reference, start))
   while waiting.pop_front() is some((feature, chain)) {
-    for dimension in touching[feature] {
+    invariant are_real(axis, chains)
+    invariant every (at, found) in waiting { at < chains.size and chains[at] == found }
+    invariant every at, found in chains {
+      found is none
+        or is_followed(axis.dimensions, chains, at)
+        or any one in waiting { one.0 == at }
+    }
+
+    for index, dimension in touching[feature] {
+      invariant are_real(axis, chains) and chains[feature] == chain
+      invariant every (at, found) in waiting { at < chains.size and chains[at] == found }
+      invariant every at, found in chains {
+        found is none
+          or at == feature
+          or is_followed(axis.dimensions, chains, at)
+          or any one in waiting { one.0 == at }
+      }
+
+      invariant is_followed(touching[feature][..index], chains, feature)
+
       next = dimension.other_end(feature)
       if chains[next] is not none { continue }
       step = if next == dimension.to { dimension.nominal } else { -dimension.nominal }
       longer = Chain { nominal: chain.nominal + step, depth: chain.depth + 1 }
+      prove axis.reaches(next, longer.depth)
       chains[next] = longer
       waiting.push_back((next, longer))
     }
   }
 
+  prove every feature in 0..chains.size {
+    every steps: Size {
+      if axis.reaches(feature, steps) { chains[feature] is not none }
+    }
+  } by {
+    none_is_missed(axis, chains, feature, steps)
+  }
+
   chains
+}
+
+fn dimensions_by_feature(axis: Axis) -> List<List<Dimension>> {
+  claim result.size == axis.features.size
+  claim every feature, dimensions in result {
+    dimensions == axis.dimensions.filter(one => one.from == feature or one.to == feature)
+  }
+
+  var touching = List.filled(axis.features.size, List<Dimension>())
+  for index, dimension in axis.dimensions {
+    invariant every feature, dimensions in touching {
+      dimensions == axis.dimensions[..index].filter(one => one.from == feature or one.to == feature)
+    }
+
+    touching[dimension.from].push(dimension)
+    touching[dimension.to].push(dimension)
+  }
+
+  touching
+}
+
+// Whether the reference edge has its chain, and the drawing has every chain that was found.
+spec fn are_real(axis: Axis, chains: [Chain?]) -> Bool {
+  chains.size == axis.features.size
+    and chains[reference] is not none
+    and every feature, chain in chains {
+      if chain is some(found) { axis.reaches(feature, found.depth) }
+    }
+}
+
+// Whether there's a chain at the other end of each of these dimensions that touches the feature.
+spec fn is_followed(dimensions: [Dimension], chains: [Chain?], feature: Int) -> Bool {
+  every one in dimensions {
+    (if one.from == feature { chains[one.to] is not none })
+      and (if one.to == feature { chains[one.from] is not none })
+  }
+}
+
+proof fn none_is_missed(axis: Axis, chains: [Chain?], feature: Size, steps: Int) {
+  require are_real(axis, chains), feature < chains.size
+  require every at, chain in chains { chain is none or is_followed(axis.dimensions, chains, at) }
+  decreases steps
+
+  claim if axis.reaches(feature, steps) { chains[feature] is not none }
+
+  if steps > 0 {
+    prove every one in axis.dimensions {
+      (if axis.reaches(one.from, steps - 1) { chains[one.to] is not none })
+        and (if axis.reaches(one.to, steps - 1) { chains[one.from] is not none })
+    } by {
+      none_is_missed(axis, chains, one.from, steps - 1)
+      none_is_missed(axis, chains, one.to, steps - 1)
+    }
+  }
 }
 
 // A dimension whose nominal size differs from the distance that the chains give its features.

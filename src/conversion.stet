@@ -13,6 +13,7 @@ pub type Conversion {
   pub readonly limits: List<Limits>,
 }
   claim @limits.size == @axis.features.size
+  claim every feature in 0..@axis.features.size { @axis.has_chain_to(feature) }
   claim @limits[reference].low == 0
   claim every limits in @limits { is_whole(limits.low) and is_whole(limits.high) }
   claim every at, limits in @limits { limits.high - limits.low >= @axis.features[at].hold }
@@ -22,6 +23,13 @@ pub data Refusal { problems: List<Problem> }
 
 pub fn convert(axis: Axis) -> Conversion {
   claim if succeeds { result.axis == axis }
+
+  // A refusal names just the features that have no chain, whatever else it reports.
+  claim if fails Refusal { problems: found } {
+    every feature in 0..axis.features.size {
+      found.has(:unchained(feature)) == not axis.has_chain_to(feature)
+    }
+  }
 
   feature_chains = chains.follow(axis)
   found = problems.find(axis, feature_chains)

@@ -27,6 +27,19 @@ pub spec fn Axis.is_met_by(self, part: [Length]) -> Bool {
   }
 }
 
+// Whether the feature can be reached from the reference edge, along dimensions in either direction.
+pub spec fn Axis.has_chain_to(self, feature: Size) -> Bool {
+  any steps: Size { @reaches(feature, steps) }
+}
+
+pub spec fn Axis.reaches(self, feature: Size, steps: Int) -> Bool {
+  if steps <= 0 { return feature == reference }
+  any dimension in @dimensions {
+    (feature == dimension.to and @reaches(dimension.from, steps - 1))
+      or (feature == dimension.from and @reaches(dimension.to, steps - 1))
+  }
+}
+
 // Names a dimension as its line in the drawing does.
 pub fn Axis.label(self, dimension: Dimension) -> Text {
   "{@features[dimension.from].name} to {@features[dimension.to].name}"

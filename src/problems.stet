@@ -14,6 +14,10 @@ pub type Problem =
 pub data Leg { dimension: Dimension, is_forward: Bool }
 
 pub fn find(axis: Axis, feature_chains: [Chain?]) -> List<Problem> {
+  claim every feature, chain in feature_chains {
+    result.has(:unchained(feature)) == (chain is none)
+  }
+
   var found = List<Problem>()
   for feature, chain in feature_chains {
     if chain is none { found.push(:unchained(feature)) }
