@@ -1,3 +1,4 @@
+import ./drawing { Feature }
 import ./length
 import ./samples { axis_of }
 
@@ -21,4 +22,43 @@ test "the shortest chain gives the nominal position, and a loop that disagrees i
   axis = axis_of(lines)
   found = mismatches(axis, follow(axis).filter_map(chain => chain?.nominal))
   expect found.map(each => (each.dimension.line, length.show(each.by_chains))) == [(4, "30.500")]
+}
+
+test "of two chains that are equally short, the first that's met is taken" {
+  lines: List<Str> = ["edge to a 1 ±1", "edge to b 2 ±1", "b to c 2.5 ±1", "a to c 3 ±1"]
+  expect shown_nominals(lines) == ["0.000", "1.000", "2.000", "4.000"]
+}
+
+type Place = Int where 0 <= it < 6
+
+// Returns the sum of every walk from the reference edge to each feature, among the shortest walks.
+fn shortest_sums(dimensions: [Dimension]) -> List<Set<Length>> {
+  var sums = List.filled(6, Set<Length>())
+  sums[0].add(0)
+  for _ in 0..6 {
+    known = copy sums
+    for one in dimensions {
+      for (from, to, step) in [(one.from, one.to, one.nominal), (one.to, one.from, -one.nominal)] {
+        if known[to].is_empty() { sums[to].extend(known[from].map(sum => sum + step)) }
+      }
+    }
+  }
+
+  sums
+}
+
+test "every nominal position is the sum along a shortest chain" (drawn: List<(Place, Place, u8)>) {
+  var dimensions = List<Dimension>()
+  for line, (from, to, size) in drawn {
+    limits = length.Limits { low: 0, high: 255 }
+    if from != to {
+      dimensions.push(Dimension { line, from, to, nominal: i128(size), limits })
+    }
+  }
+
+  features = List.filled(6, Feature { name: "f", hold: 0 })
+  found = follow(Axis { name: "X", features, dimensions })
+  for at, sums in shortest_sums(dimensions) {
+    expect if found[at] is some(chain) { sums.has(chain.nominal) } else { sums.is_empty() }
+  }
 }
