@@ -27,6 +27,17 @@ fn read_axes(file: cli.File?) -> List<Axis> {
 
 // A problem on one axis refuses them all, since a table with a gap in it could accept a bad part.
 fn convert_all(axes: [Axis]) -> List<Conversion> {
+  claim if succeeds {
+    result.size == axes.size and every at, axis in axes { result[at].axis == axis }
+  }
+
+  // No problem of any axis is left out.
+  claim every axis in axes {
+    if conversion.convert(axis) fails conversion.Refusal { problems: found } {
+      fails :refused(reported) and every problem in found { reported.has(problem.describe(axis)) }
+    }
+  }
+
   var conversions = List<Conversion>(), problems = List<Text>()
   for axis in axes {
     converted = conversion.convert(axis) catch refusal {
@@ -42,6 +53,17 @@ fn convert_all(axes: [Axis]) -> List<Conversion> {
 }
 
 fn run(options: Options) {
+  claim if fails :refused(_) | :bad_input(_) { io.printed() == [] }
+
+  // What's printed covers every axis that was read.
+  claim if succeeds {
+    any drawing_file.parse(_) returned axes {
+      convert_all(axes) returns all
+        and io.printed()
+          == if options.csv { report.csv_text(all).bytes } else { report.text(all).bytes }
+    }
+  }
+
   conversions = convert_all(read_axes(options.drawing))
   for converted in conversions {
     for warning in report.warnings(converted) { io.print_error("chaindim: warning: {warning}") }
