@@ -7,9 +7,15 @@ import ./drawing { Dimension, reference }
 import ./length { show }
 import ./tightening { Change, Side }
 
-pub fn text(conversions: [Conversion]) -> Text { conversions.map(one => axis_text(one)).join("\n") }
+pub fn text(conversions: [Conversion]) -> Text {
+  claim every converted in conversions { result.contains(inspection_table(converted)) }
+
+  conversions.map(one => axis_text(one)).join("\n")
+}
 
 fn axis_text(converted: Conversion) -> Text {
+  claim result.contains(inspection_table(converted))
+
   axis = converted.axis
   sections: List<Text> = [
     "Axis {axis.name}, in mm from {axis.features[reference].name}\n",
@@ -21,6 +27,18 @@ fn axis_text(converted: Conversion) -> Text {
 }
 
 fn inspection_table(converted: Conversion) -> Text {
+  unicode.format_table(inspection_rows(converted), [:left, :right, :right, :right, :right, :right])
+}
+
+// The headings take the place of the reference edge, so each other feature's row has its index.
+fn inspection_rows(converted: Conversion) -> List<List<Text>> {
+  claim result.size == converted.axis.features.size
+  claim every at in 1..result.size {
+    result[at][0] == converted.axis.features[at].name
+      and result[at][2] == show(converted.limits[at].low)
+      and result[at][3] == show(converted.limits[at].high)
+  }
+
   var rows: List<List<Text>> = [["Feature", "Nominal", "Low", "High", "Band", "Shop holds"]]
   for at, feature in converted.axis.features {
     if at == reference { continue }
@@ -32,7 +50,7 @@ fn inspection_table(converted: Conversion) -> Text {
     rows.push(row)
   }
 
-  unicode.format_table(rows, [:left, :right, :right, :right, :right, :right])
+  rows
 }
 
 fn tighter_limits(converted: Conversion) -> Text {
@@ -110,23 +128,46 @@ fn shares_table(converted: Conversion) -> Text {
 pub fn csv_text(conversions: [Conversion]) -> Text {
   var writer = csv.Writer.for_programs(',')
   writer.write_row(["axis", "reference", "feature", "nominal_mm", "low_mm", "high_mm"])
-  for converted in conversions {
-    axis = converted.axis
-    for at, limits in converted.limits {
-      if at == reference { continue }
-      for name in [axis.name, axis.features[reference].name, axis.features[at].name] {
-        writer.write_cell(name)
-      }
+  for row in csv_rows(conversions) { writer.write_row(row) }
+  writer.take_text()
+}
 
-      for size in [converted.nominals[at], limits.low, limits.high] {
-        writer.write_cell(show(size))
+fn csv_rows(conversions: [Conversion]) -> List<List<Text>> {
+  claim result.size == conversions.sum(converted => converted.axis.features.size - 1)
+  claim every converted in conversions {
+    every at in 1..converted.axis.features.size {
+      any row in result {
+        row.size == 6
+          and row[0] == converted.axis.name
+          and row[2] == converted.axis.features[at].name
+          and row[4] == show(converted.limits[at].low)
+          and row[5] == show(converted.limits[at].high)
       }
-
-      writer.end_row()
     }
   }
 
-  writer.take_text()
+  var rows = List<List<Text>>()
+  for index, converted in conversions {
+    invariant rows.size == conversions[..index].sum(one => one.axis.features.size - 1)
+
+    axis = converted.axis
+    spec earlier = rows.size
+    for at in 1..axis.features.size {
+      invariant rows.size == earlier + at - 1
+
+      limits = converted.limits[at]
+      rows.push([
+        axis.name,
+        axis.features[reference].name,
+        axis.features[at].name,
+        show(converted.nominals[at]),
+        show(limits.low),
+        show(limits.high),
+      ])
+    }
+  }
+
+  rows
 }
 
 // Returns a line for each loop that can close, but not at its nominal sizes, which may be a typo.
