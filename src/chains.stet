@@ -5,11 +5,16 @@ import ./length { Length }
 // The end of a feature's shortest chain: the sum of its nominal sizes, and how many there are.
 pub data Chain { nominal: Length, depth: Size }
 
+// Whether there's a chain for each feature that has one in the drawing, and for no other.
+pub spec fn are_found(axis: Axis, chains: [Chain?]) -> Bool {
+  chains.size == axis.features.size
+    and every feature, chain in chains { (chain is not none) == axis.has_chain_to(feature) }
+}
+
 // Returns each feature's chain, or none if it has none. Of equally short ones, it takes the first
 // that it meets, trying each feature's dimensions in the drawing's order.
 pub fn follow(axis: Axis) -> List<Chain?> {
-  claim result.size == axis.features.size
-  claim every feature, chain in result { (chain is not none) == axis.has_chain_to(feature) }
+  claim are_found(axis, result)
 
   touching = dimensions_by_feature(axis)
   var chains = List<Chain?>.filled(axis.features.size, none), waiting = Deque<(Size, Chain)>()

@@ -14,7 +14,7 @@ pub type Conversion {
 }
   claim @limits.size == @axis.features.size
   claim every feature in 0..@axis.features.size { @axis.has_chain_to(feature) }
-  claim @limits[reference].low == 0
+  claim @limits[reference].low == 0 and @limits[reference].high == 0
   claim every limits in @limits { is_whole(limits.low) and is_whole(limits.high) }
   claim every at, limits in @limits { limits.high - limits.low >= @axis.features[at].hold }
   claim every dimension in @axis.dimensions { is_guaranteed(dimension, @limits) }
@@ -23,6 +23,10 @@ pub data Refusal { problems: List<Problem> }
 
 pub fn convert(axis: Axis) -> Conversion {
   claim if succeeds { result.axis == axis }
+
+  claim if fails Refusal { problems: found } {
+    found.size > 0 and every problem in found { problem.is_true_of(axis) }
+  }
 
   // A refusal names just the features that have no chain, whatever else it reports.
   claim if fails Refusal { problems: found } {
@@ -54,4 +58,41 @@ pub proof fn accepted_parts_meet_the_drawing(conversion: Conversion, part: [Leng
   require every at, limits in conversion.limits { limits.allows(part[at]) }
 
   claim conversion.axis.is_met_by(part)
+}
+
+// If any limits at all would keep the rules, the drawing isn't refused.
+pub proof fn workable_drawings_are_not_refused(axis: Axis, limits: [Limits]) {
+  require every feature in 0..axis.features.size { axis.has_chain_to(feature) }
+  require accepts_only_good_parts(limits, axis)
+  require every at, one in limits { one.high - one.low >= axis.features[at].hold }
+
+  claim not convert(axis) fails Refusal { .. }
+
+  dimensions_are_guaranteed(limits, axis)
+  prove problems.is_workable(limits, axis)
+  prove axis.is_met_by(limits.map(one => one.low))
+}
+
+// Whether these are limits in whole micrometers, and every part within them meets the drawing.
+pub spec fn accepts_only_good_parts(limits: [Limits], axis: Axis) -> Bool {
+  limits.size == axis.features.size
+    and every one in limits {
+      is_whole(one.low) and is_whole(one.high) and one.low <= one.high
+    }
+    and every part: List<Length> {
+      if part.size == limits.size and every at, one in limits { one.allows(part[at]) } {
+        axis.is_met_by(part)
+      }
+    }
+}
+
+// The worst parts for a dimension have one of its features at its high limit, and the rest low.
+proof fn dimensions_are_guaranteed(limits: [Limits], axis: Axis) {
+  require accepts_only_good_parts(limits, axis)
+
+  claim every dimension in axis.dimensions { is_guaranteed(dimension, limits) } by {
+    lows = limits.map(one => one.low)
+    prove axis.is_met_by(lows.with_item_at(dimension.from, limits[dimension.from].high))
+    prove axis.is_met_by(lows.with_item_at(dimension.to, limits[dimension.to].high))
+  }
 }

@@ -16,6 +16,8 @@ pub data Dimension { line: Int, from: Size, to: Size, nominal: Length, limits: L
 
 pub data Axis { name: Text, features: List<Feature>, dimensions: List<Dimension> }
   where features.size > 0,
+    features[reference].hold == 0,
+    every feature in features { feature.hold >= 0 },
     every dimension in dimensions {
       dimension.from < features.size and dimension.to < features.size
     }

@@ -9,8 +9,30 @@ pub spec fn is_guaranteed(dimension: Dimension, limits: [Limits]) -> Bool {
     and limits[dimension.to].high - limits[dimension.from].low <= dimension.limits.high
 }
 
+// Whether these are limits in whole micrometers that guarantee the dimensions, and have at least
+// these bands.
+pub spec fn is_layout(limits: [Limits], dimensions: [Dimension], bands: [Length]) -> Bool {
+  limits.size == bands.size
+    and every at, one in limits {
+      is_whole(one.low) and is_whole(one.high) and one.high - one.low >= bands[at]
+    }
+    and every dimension in dimensions {
+      dimension.from < limits.size
+        and dimension.to < limits.size
+        and is_guaranteed(dimension, limits)
+    }
+}
+
 // For each dimension, how far apart its features' low limits may be if they have these bands.
 pub fn spans_for(dimensions: [Dimension], bands: [Length]) -> List<Span> {
+  // The spans ask no more than they have to.
+  claim result.size == dimensions.size
+  claim every limits: List<Limits> {
+    if is_layout(limits, dimensions, bands) {
+      every span in result { span.allows(limits.map(one => one.low)) }
+    }
+  }
+
   dimensions.map(dimension => span_for(dimension, bands))
 }
 

@@ -2,7 +2,7 @@
 import ./chains { Chain }
 import ./drawing { Axis, Dimension, reference }
 import ./length { Length, Limits, show }
-import ./placement
+import ./placement { is_layout }
 import ./spans { Span }
 
 pub type Problem =
@@ -13,26 +13,53 @@ pub type Problem =
 // One dimension of a loop. A dimension that's too tight by itself is a loop out and back.
 pub data Leg { dimension: Dimension, is_forward: Bool }
 
+// Whether the limits are whole micrometers that the shop can hold, and guarantee every dimension.
+pub spec fn is_workable(limits: [Limits], axis: Axis) -> Bool {
+  is_layout(limits, axis.dimensions, axis.features.map(feature => feature.hold))
+}
+
+// Whether the axis really has this problem.
+pub spec fn Problem.is_true_of(self, axis: Axis) -> Bool {
+  match self {
+    :unchained(feature) => feature < axis.features.size and not axis.has_chain_to(feature)
+    :conflict(_) => every part: List<Length> {
+      if part.size == axis.features.size { not axis.is_met_by(part) }
+    }
+    :too_tight(_) => every limits: List<Limits> { not is_workable(limits, axis) }
+  }
+}
+
 pub fn find(axis: Axis, feature_chains: [Chain?]) -> List<Problem> {
+  proved require chains.are_found(axis, feature_chains)
+  claim every problem in result { problem.is_true_of(axis) }
   claim every feature, chain in feature_chains {
     result.has(:unchained(feature)) == (chain is none)
   }
 
   var found = List<Problem>()
   for feature, chain in feature_chains {
+    invariant every problem in found { problem.is_true_of(axis) }
+
     if chain is none { found.push(:unchained(feature)) }
   }
 
   count = axis.features.size
   var rest = chains.outward(axis, feature_chains)
   while take_loop(edit rest, rest.map(dimension => dimension.span()), count) is some(legs) {
+    invariant every problem in found { problem.is_true_of(axis) }
+    invariant every dimension in rest { axis.dimensions.has(dimension) }
+
+    prove Problem.conflict(legs).is_true_of(axis)
     found.push(:conflict(legs))
   }
 
   // These come before longer loops, so that each is reported, and with the simplest cause.
   bands = axis.narrowest_bands()
   for dimension in axis.dimensions {
+    invariant every problem in found { problem.is_true_of(axis) }
+
     if is_too_tight(dimension, bands) {
+      prove every limits: List<Limits> { not is_workable(limits, axis) }
       found.push(:too_tight([
         Leg { dimension, is_forward: true },
         Leg { dimension, is_forward: false },
@@ -42,6 +69,10 @@ pub fn find(axis: Axis, feature_chains: [Chain?]) -> List<Problem> {
 
   rest.retain(dimension => not is_too_tight(dimension, bands))
   while take_loop(edit rest, placement.spans_for(rest, bands), count) is some(legs) {
+    invariant every problem in found { problem.is_true_of(axis) }
+    invariant every dimension in rest { axis.dimensions.has(dimension) }
+
+    prove every limits: List<Limits> { not is_workable(limits, axis) }
     found.push(:too_tight(legs))
   }
 
@@ -59,6 +90,13 @@ fn take_loop(
   their_spans: [Span],
   feature_count: Size,
 ) -> List<Leg>? {
+  claim every dimension in dimensions { (old dimensions).has(dimension) }
+  claim if result is not none {
+    every positions: List<Length> {
+      any span in their_spans { not span.allows(positions) }
+    }
+  }
+
   :contradiction(moves) = spans.settle(their_spans, List.filled(feature_count, 0)) else return none
   legs = moves
     .map(move => Leg { dimension: dimensions[move.span], is_forward: move.is_forward })

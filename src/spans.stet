@@ -10,6 +10,13 @@ pub fn Span.holds(self, positions: [Length]) -> Bool {
   @least <= positions[@to] - positions[@from] <= @most
 }
 
+// The same test for claims, whose arithmetic can't overflow.
+pub spec fn Span.allows(self, positions: [Length]) -> Bool {
+  @from < positions.size
+    and @to < positions.size
+    and @least <= positions[@to] - positions[@from] <= @most
+}
+
 // The same span on an axis that points the other way.
 fn Span.mirrored(self) -> Span { Span { from: @to, to: @from, least: @least, most: @most } }
 
@@ -29,11 +36,21 @@ pub fn settle(spans: [Span], take positions: List<Length>) -> Outcome {
     settled.size == (old positions).size and every span in spans { span.holds(settled) }
   }
 
+  // No positions at all could keep the spans of a contradiction.
+  claim if result is :contradiction(moves) {
+    every move in moves { move.span < spans.size } and every other: List<Length> {
+      any move in moves { not spans[move.span].allows(other) }
+    }
+  }
+
   var lowered_by = List<Move?>.filled(positions.size, none)
   while not spans.all(span => span.holds(positions)) {
     for index, span in spans { enforce(span, index, edit positions, edit lowered_by) }
     for index, span in reverse spans { enforce(span, index, edit positions, edit lowered_by) }
-    if find_loop(spans, lowered_by) is some(moves) { return :contradiction(moves) }
+    if find_loop(spans, lowered_by) is some(moves) {
+      if not cannot_close(spans, moves) { panic("positions that lower each other can't settle") }
+      return :contradiction(moves)
+    }
   }
 
   :settled(positions)
@@ -80,6 +97,33 @@ fn enforce(span: Span, index: Size, edit positions: [Length], edit lowered_by: [
 
 fn Move.start(self, spans: [Span]) -> Size {
   if @is_forward { spans[@span].from } else { spans[@span].to }
+}
+
+// Whether the moves make a loop that ends below where it began, however far up each of them goes.
+fn cannot_close(spans: [Span], moves: [Move]) -> Bool {
+  claim if result {
+    every move in moves { move.span < spans.size } and every other: List<Length> {
+      any move in moves { not spans[move.span].allows(other) }
+    }
+  }
+
+  first = moves[0].start(spans)
+  var at = first, furthest: Length = 0
+  for index, move in moves {
+    invariant every done in moves[..index] { done.span < spans.size }
+    invariant every other: List<Length> {
+      (any done in moves[..index] { not spans[done.span].allows(other) })
+        or (index == 0 and at == first and furthest == 0)
+        or (at < other.size and first < other.size and other[at] - other[first] <= furthest)
+    }
+
+    if move.start(spans) != at { return false }
+    span = spans[move.span]
+    at = if move.is_forward { span.to } else { span.from }
+    furthest += if move.is_forward { span.most } else { -span.least }
+  }
+
+  at == first and furthest < 0
 }
 
 // Positions that lowered each other in a circle would go on falling forever. If the spans can't all

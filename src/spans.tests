@@ -39,3 +39,16 @@ test "the extremes take every chain into account" {
   ]
   expect extremes(spans, 3).map(limits => (limits.low, limits.high)) == [(0, 0), (6, 7), (-2, -1)]
 }
+
+test "only a loop that ends below where it began passes for a contradiction" {
+  spans = [
+    Span { from: 0, to: 1, least: 5, most: 7 },
+    Span { from: 0, to: 1, least: 8, most: 9 },
+    Span { from: 0, to: 1, least: 7, most: 9 },
+    Span { from: 0, to: 2, least: 8, most: 9 },
+  ]
+  out = Move { span: 0, is_forward: true }
+  expect cannot_close(spans, [out, Move { span: 1, is_forward: false }])
+  expect not cannot_close(spans, [out, Move { span: each(2, 3), is_forward: false }])
+  expect not cannot_close(spans, [Move { span: 1, is_forward: false }])
+}
