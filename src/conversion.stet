@@ -18,6 +18,9 @@ pub type Conversion {
   claim every limits in @limits { is_whole(limits.low) and is_whole(limits.high) }
   claim every at, limits in @limits { limits.high - limits.low >= @axis.features[at].hold }
   claim every dimension in @axis.dimensions { is_guaranteed(dimension, @limits) }
+  claim every feature in 1..@limits.size {
+    sharing.is_full(feature, @axis.dimensions, @limits.map(limits => limits.high - limits.low))
+  }
 
 pub data Refusal { problems: List<Problem> }
 
@@ -58,6 +61,25 @@ pub proof fn accepted_parts_meet_the_drawing(conversion: Conversion, part: [Leng
   require every at, limits in conversion.limits { limits.allows(part[at]) }
 
   claim conversion.axis.is_met_by(part)
+}
+
+// Other limits can't give a feature a wider band, unless they give some feature a narrower one.
+pub proof fn no_tolerance_is_wasted(conversion: Conversion, other: [Limits]) {
+  require accepts_only_good_parts(other, conversion.axis)
+  require every at, one in conversion.limits {
+    other[at].high - other[at].low >= one.high - one.low
+  }
+
+  claim every at in 1..other.size {
+    other[at].high - other[at].low == conversion.limits[at].high - conversion.limits[at].low
+  }
+
+  dimensions_are_guaranteed(other, conversion.axis)
+  prove placement.is_layout(
+    other,
+    conversion.axis.dimensions,
+    conversion.limits.map(limits => limits.high - limits.low),
+  )
 }
 
 // If any limits at all would keep the rules, the drawing isn't refused.

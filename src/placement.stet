@@ -11,7 +11,7 @@ pub spec fn is_guaranteed(dimension: Dimension, limits: [Limits]) -> Bool {
 
 // Whether these are limits in whole micrometers that guarantee the dimensions, and have at least
 // these bands.
-pub spec fn is_layout(limits: [Limits], dimensions: [Dimension], bands: [Length]) -> Bool {
+pub spec fn is_layout(limits: [Limits], dimensions: [Dimension], bands: [Int]) -> Bool {
   limits.size == bands.size
     and every at, one in limits {
       is_whole(one.low) and is_whole(one.high) and one.high - one.low >= bands[at]
