@@ -19,8 +19,14 @@ fn check_against_model(drawn: [Drawn], holds: [Hold]) {
   }
 
   expect unchained.is_empty() and model.limits_exist(drawn, needs)
-  expect conversion.limits.map(limits => Int(limits.band() / (10 * tenth)))
-    == model.deal_one_at_a_time(drawn, needs)
+  bands = model.deal_one_at_a_time(drawn, needs)
+  expect conversion.limits.map(limits => Int(limits.band() / (10 * tenth))) == bands
+
+  // Each band is halfway between its lowest and highest places.
+  most = model.greatest_differences(model.limit_rules(drawn, bands))
+  expect conversion.limits.map(limits => Int(limits.low / (10 * tenth)))
+    == List.filled_by(count, at => (most[0][at] - most[at][0]).floor_div(2))
+
   expect not model.accepts_a_bad_part(drawn, conversion.limits)
   for at in 1..count {
     for side in tightening.Side.all {

@@ -110,6 +110,24 @@ test "--csv writes one table for all the axes" with scenarios {
   })
 }
 
+test "the largest sizes are converted exactly" with scenarios {
+  input = """
+    units inch
+    hold ±.00000001
+    axis X from e
+    a to e 92000000000 ±92000000000
+    b to a 92000000000 ±92000000000
+    """
+  with_tool(() => {
+    expect run_command("--csv", input: input).stdout.lines()[1..] == [
+      "X,e,a,-2336800000000.000,-3505200000000.000,-1168400000000.000",
+      "X,e,b,-4673600000000.000,-5842000000000.000,-3505200000000.000",
+    ]
+    expect run_command("", input: input).stdout
+      .contains("b, which the drawing allows from -9347200000000.000 to 0.000\n")
+  })
+}
+
 test "a problem on one axis means no limits on any" with scenarios {
   stderr = """
     axis Y: c has no chain of dimensions to base

@@ -73,16 +73,20 @@ pub fn part_rules(drawn: [Drawn]) -> List<AtMost> {
 
 pub fn some_part_exists(drawn: [Drawn]) -> Bool { can_all_hold(part_rules(drawn)) }
 
-// Whether there are safe limits, in whole micrometers, with at least these bands. Variable `at` is
-// a feature's low limit, and `count + at` is its high one.
-pub fn limits_exist(drawn: [Drawn], bands: [Int]) -> Bool {
+// The rules for safe limits, in whole micrometers, with at least these bands. Variable `at` is a
+// feature's low limit, and `count + at` is its high one.
+pub fn limit_rules(drawn: [Drawn], bands: [Int]) -> List<AtMost> {
   var rules = List.filled_by(count, at => AtMost { from: count + at, to: at, most: -bands[at] })
   for one in drawn {
     rules.push(AtMost { from: one.from, to: count + one.to, most: one.high().floor_div(10) })
     rules.push(AtMost { from: one.to, to: count + one.from, most: (-one.low()).floor_div(10) })
   }
 
-  can_all_hold(rules)
+  rules
+}
+
+pub fn limits_exist(drawn: [Drawn], bands: [Int]) -> Bool {
+  can_all_hold(limit_rules(drawn, bands))
 }
 
 pub fn unchained_features(drawn: [Drawn]) -> List<Int> {

@@ -72,7 +72,12 @@ def check(shape, pairs):
             could_widen -= {(end, "high"), (start, "low")}
     assert not could_widen, could_widen
 
-    assert run(lines).returncode == 0
+    report = run(lines)
+    assert report.returncode == 0
+    rows = report.stdout.split("\n\n")[1].splitlines()[1:]
+    csv_rows = csv.reader(table.stdout.splitlines()[1:])
+    assert [row.split()[:4] for row in rows] == [row[2:] for row in csv_rows]
+
     refused = run(lines + [f"f0 to f{COUNT - 1} 1 ±.01"])
     assert (refused.returncode, refused.stdout) == (1, "") and "conflict" in refused.stderr
 
