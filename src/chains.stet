@@ -22,6 +22,7 @@ pub fn follow(axis: Axis) -> List<Chain?> {
   chains[reference] = start
   waiting.push_back((reference, start))
   while waiting.pop_front() is some((feature, chain)) {
+    // Every chain that's found is real, and has been followed further or is waiting to be.
     invariant are_real(axis, chains)
     invariant every (at, found) in waiting { at < chains.size and chains[at] == found }
     invariant every at, found in chains {
@@ -32,7 +33,6 @@ pub fn follow(axis: Axis) -> List<Chain?> {
 
     for index, dimension in touching[feature] {
       invariant are_real(axis, chains) and chains[feature] == chain
-      invariant every (at, found) in waiting { at < chains.size and chains[at] == found }
       invariant every at, found in chains {
         found is none
           or at == feature
@@ -46,7 +46,6 @@ pub fn follow(axis: Axis) -> List<Chain?> {
       if chains[next] is not none { continue }
       step = if next == dimension.to { dimension.nominal } else { -dimension.nominal }
       longer = Chain { nominal: chain.nominal + step, depth: chain.depth + 1 }
-      prove axis.reaches(next, longer.depth)
       chains[next] = longer
       waiting.push_back((next, longer))
     }

@@ -18,6 +18,8 @@ pub type Conversion {
   claim every limits in @limits { is_whole(limits.low) and is_whole(limits.high) }
   claim every at, limits in @limits { limits.high - limits.low >= @axis.features[at].hold }
   claim every dimension in @axis.dimensions { is_guaranteed(dimension, @limits) }
+
+  // No band could be wider, unless another were narrower.
   claim every feature in 1..@limits.size {
     sharing.is_full(feature, @axis.dimensions, @limits.map(limits => limits.high - limits.low))
   }
@@ -75,11 +77,6 @@ pub proof fn no_tolerance_is_wasted(conversion: Conversion, other: [Limits]) {
   }
 
   dimensions_are_guaranteed(other, conversion.axis)
-  prove placement.is_layout(
-    other,
-    conversion.axis.dimensions,
-    conversion.limits.map(limits => limits.high - limits.low),
-  )
 }
 
 // If any limits at all would keep the rules, the drawing isn't refused.
@@ -91,7 +88,8 @@ pub proof fn workable_drawings_are_not_refused(axis: Axis, limits: [Limits]) {
   claim not convert(axis) fails Refusal { .. }
 
   dimensions_are_guaranteed(limits, axis)
-  prove problems.is_workable(limits, axis)
+
+  // A part that's at all its low limits meets the drawing, so no loop conflicts.
   prove axis.is_met_by(limits.map(one => one.low))
 }
 

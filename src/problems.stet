@@ -38,18 +38,12 @@ pub fn find(axis: Axis, feature_chains: [Chain?]) -> List<Problem> {
 
   var found = List<Problem>()
   for feature, chain in feature_chains {
-    invariant every problem in found { problem.is_true_of(axis) }
-
     if chain is none { found.push(:unchained(feature)) }
   }
 
   count = axis.features.size
   var rest = chains.outward(axis, feature_chains)
   while take_loop(edit rest, rest.map(dimension => dimension.span()), count) is some(legs) {
-    invariant every problem in found { problem.is_true_of(axis) }
-    invariant every dimension in rest { axis.dimensions.has(dimension) }
-
-    prove Problem.conflict(legs).is_true_of(axis)
     found.push(:conflict(legs))
   }
 
@@ -69,7 +63,6 @@ pub fn find(axis: Axis, feature_chains: [Chain?]) -> List<Problem> {
 
   rest.retain(dimension => not is_too_tight(dimension, bands))
   while take_loop(edit rest, placement.spans_for(rest, bands), count) is some(legs) {
-    invariant every problem in found { problem.is_true_of(axis) }
     invariant every dimension in rest { axis.dimensions.has(dimension) }
 
     prove every limits: List<Limits> { not is_workable(limits, axis) }

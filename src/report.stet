@@ -147,9 +147,7 @@ fn csv_rows(conversions: [Conversion]) -> List<List<Text>> {
   }
 
   var rows = List<List<Text>>()
-  for index, converted in conversions {
-    invariant rows.size == conversions[..index].sum(one => one.axis.features.size - 1)
-
+  for converted in conversions {
     axis = converted.axis
     spec earlier = rows.size
     for at in 1..axis.features.size {

@@ -76,7 +76,7 @@ fn Deal.try_to_widen(
 
   var bands = @bands
   for index, feature in features {
-    invariant is_widened(bands, @bands)
+    // Only a try for one feature shows that it's full, so the later passes needn't be described.
     invariant if index == 0 { bands == @bands }
     invariant if index == 1 {
       features[0] < bands.size

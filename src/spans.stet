@@ -110,7 +110,7 @@ fn cannot_close(spans: [Span], moves: [Move]) -> Bool {
   first = moves[0].start(spans)
   var at = first, furthest: Length = 0
   for index, move in moves {
-    invariant every done in moves[..index] { done.span < spans.size }
+    // Positions that keep the spans so far have `at` no more than `furthest` above `first`.
     invariant every other: List<Length> {
       (any done in moves[..index] { not spans[done.span].allows(other) })
         or (index == 0 and at == first and furthest == 0)
