@@ -40,6 +40,12 @@ test "the most specific hold wins, wherever its line is" {
     == [[0, 10, 4], [0, 2, 4, 6], [0, 8]]
 }
 
+test "names that differ only in case are different" {
+  axes = parse("hold ±1\naxis X from a\na to A 1 ±1\naxis x from A\nA to a 1 ±1\nhold ±2 for a")
+  expect axes.map(axis => axis.features.map(feature => (feature.name, feature.hold / micrometer)))
+    == [[("a", 0), ("A", 2000)], [("A", 0), ("a", 4000)]]
+}
+
 test "a file from Windows is read" {
   expect parse("\u{feff}hold ±1\r\naxis X from a\r\na to b 1 ±1\r\n").size == 1
 }

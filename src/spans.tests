@@ -52,3 +52,21 @@ test "only a loop that ends below where it began passes for a contradiction" {
   expect not cannot_close(spans, [out, Move { span: each(2, 3), is_forward: false }])
   expect not cannot_close(spans, [Move { span: 1, is_forward: false }])
 }
+
+// A span may reach much further below zero than above it, as `1 +0 -5` does.
+test "along one chain, the extremes are the sums of the limits" (links: List<(i8, i8, Bool)>) {
+  var spans = List<Span>(), expected: List<Limits> = [Limits { low: 0, high: 0 }]
+  for at, (one, other, is_forward) in links {
+    (least, most) = (i128(min(one, other)), i128(max(one, other)))
+    Limits { low, high } = expected[at]
+    if is_forward {
+      spans.push(Span { from: at, to: at + 1, least, most })
+      expected.push(Limits { low: low + least, high: high + most })
+    } else {
+      spans.push(Span { from: at + 1, to: at, least, most })
+      expected.push(Limits { low: low - most, high: high - least })
+    }
+  }
+
+  expect extremes(spans, expected.size) == expected
+}
