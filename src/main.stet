@@ -31,6 +31,10 @@ fn convert_all(axes: [Axis]) -> List<Conversion> {
     result.size == axes.size and every at, axis in axes { result[at].axis == axis }
   }
 
+  claim if fails {
+    any axis in axes { conversion.convert(axis) fails conversion.Refusal { .. } }
+  }
+
   // No problem of any axis is left out.
   claim every axis in axes {
     if conversion.convert(axis) fails conversion.Refusal { problems: found } {
@@ -80,6 +84,8 @@ fn report_error(exit_code: u8, message: Str) -> u8 {
 }
 
 fn main() -> u8 {
+  claim if convert_all failed :refused(_) { result == 1 and io.printed() == [] }
+
   options = cli.read<Options>("chaindim") catch e { return cli.report(e) }
   run(options) catch failure {
     return match failure {
