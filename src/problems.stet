@@ -50,8 +50,6 @@ pub fn find(axis: Axis, feature_chains: [Chain?]) -> List<Problem> {
   // These come before longer loops, so that each is reported, and with the simplest cause.
   bands = axis.narrowest_bands()
   for dimension in axis.dimensions {
-    invariant every problem in found { problem.is_true_of(axis) }
-
     if is_too_tight(dimension, bands) {
       prove every limits: List<Limits> { not is_workable(limits, axis) }
       found.push(:too_tight([

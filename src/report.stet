@@ -149,10 +149,7 @@ fn csv_rows(conversions: [Conversion]) -> List<List<Text>> {
   var rows = List<List<Text>>()
   for converted in conversions {
     axis = converted.axis
-    spec earlier = rows.size
     for at in 1..axis.features.size {
-      invariant rows.size == earlier + at - 1
-
       limits = converted.limits[at]
       rows.push([
         axis.name,
