@@ -240,6 +240,21 @@ test "input that can't be read exits with 2" with scenarios {
   })
 }
 
+test "a name with a hidden character in it doesn't become a second feature" with scenarios {
+  input = """
+    hold ±0.01
+    axis X from left
+    left to a 20 ±0.5
+    left to b 50 ±0.5
+    a\u{200b} to b 30 ±0.05
+    """
+  stderr =
+    "chaindim: line 5: a\u{200b} looks like a on line 3, but is typed with other characters\n"
+  with_tool(() => {
+    expect run_command("--csv", input: input) == CommandResult { exit_code: 2, stderr }
+  })
+}
+
 // Changes one byte of a valid drawing, or cuts the drawing off there.
 test "a damaged drawing doesn't hang or crash the program" (position: u16, new_byte: u8?) {
   var input = copy plate.bytes
