@@ -1,3 +1,4 @@
+import unicode
 import ./length { Limits, micrometer }
 
 test "each axis has its own features, with the reference edge first" {
@@ -98,6 +99,61 @@ test "of any set of holds that cover a feature, the most specific wins" {
   lines.insert(each(0, 1), "axis X from edge\nedge to a 1 ±1")
   if each(false, true) { lines.reverse() }
   expect parse(lines.join("\n"))[0].features[1].hold == (given[0] + 1) * 2000 * micrometer
+}
+
+// Expects a name to be kept as it's typed, and refused if any one place has it typed another way.
+fn check_lookalikes(usual: Str, other: Str) {
+  lines_of_places = [2, 2, 3, 4, 5, 6, 7]
+  for odd_place in 0..=lines_of_places.size {
+    names = List.filled_by(7, place => if place == odd_place { other } else { usual })
+    text = """
+      hold ±1
+      hold ±2 for {names[0]} on {names[1]}
+      axis {names[2]} from edge
+      edge to {names[3]} 1 ±1
+      {names[4]} to b 1 ±1
+      axis Y from {names[5]}
+      {names[6]} to c 1 ±1
+      """
+    if odd_place == lines_of_places.size {
+      expect parse(text).map(axis => axis.features.map(feature => feature.name))
+        == [["edge", usual, "b"], [usual, "c"]]
+    } else {
+      second = max(odd_place, 1)
+      expect refusal(text)
+        == "{lines_of_places[second]}: {names[second]} looks like {names[0]} on line 2, "
+          + "but is typed with other characters"
+    }
+  }
+}
+
+test "no invisible character makes a second name" (choice: u16, position: u8) {
+  // These are pairs of a first and a last code point.
+  ranges = unicode.property_ranges("Default_Ignorable_Code_Point") else panic("Unicode has it")
+  for range in ranges.chunks(2) {
+    code = range[0] + Int(choice) % (range[1] - range[0] + 1)
+    hidden = Char.of(u32(code)) else panic("it's a character")
+    if hidden.is_unsafe_to_print() { continue }  // No line may have one of these.
+    at = Int(position) % 5
+    check_lookalikes("hole", "{"hole"[..at]}{hidden}{"hole"[at..]}")
+  }
+}
+
+test "no other way to type a letter makes a second name" {
+  (one, other) = each(
+    ("al\u{e9}sage", "ale\u{301}sage"),
+    ("al\u{e9}sage", "ale\u{200b}\u{301}sage"),
+    ("\u{b5}1", "\u{3bc}1"),
+    ("fillet", "\u{fb01}llet"),
+    ("A1", "\u{ff21}1"),
+  )
+  check_lookalikes(one, other)
+  check_lookalikes(other, one)
+}
+
+test "names that differ in an accent are different" {
+  axes = parse("hold ±1\naxis X from cote\ncote to côte 1 ±1\ncôte to côté 1 ±1")
+  expect axes[0].features.size == 3
 }
 
 // The rest of this file writes out generated drawings, and works out by itself what they say.
