@@ -21,6 +21,8 @@
 ## Other rules
 - A name is one word, and case matters. It can't begin with `#`, and a comment needs a space after
   its `#`, so that `#1 to #2 …` is refused and not skipped.
+- A name has to be typed the same way all through a file. Two that differ only in invisible
+  characters, or in the form of a letter (`ﬁ` and `fi`, `²` and `2`), are refused.
 - A distance is never negative, so the feature that's lower on the axis comes first. A feature
   that's before the reference edge has a negative position.
 - A number has at most 8 decimal places and goes up to 92 billion. It's never rounded as it's read.

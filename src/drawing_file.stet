@@ -1,4 +1,5 @@
 // Reads a drawing file into its axes, and gives each feature the band that the shop can hold.
+import unicode
 import ./drawing { Axis, Dimension, Feature, reference }
 import ./length { Length, Unit }
 import ./statement { Distance, Mistake, Scope, Statement }
@@ -16,7 +17,14 @@ type DraftAxis {
   dimensions: List<Dimension> = [],
 }
 
-type Draft { unit: Unit = :mm, axes: List<DraftAxis> = [], holds: Map<Scope, Hold> = Map() }
+type Mention { line: Int, name: Text }
+
+type Draft {
+  unit: Unit = :mm,
+  axes: List<DraftAxis> = [],
+  holds: Map<Scope, Hold> = Map(),
+  first_mentions: Map<Text, Mention> = Map(),  // By each name's appearance.
+}
 
 pub fn parse(contents: [u8]) -> List<Axis> {
   text = contents.utf8() else fail Invalid { line: none, message: "the drawing isn't UTF-8 text" }
@@ -43,6 +51,7 @@ pub fn parse(contents: [u8]) -> List<Axis> {
 
 fn Draft.add_line(edit self, line: Int, text: Str) {
   parsed = statement.parse(text, @unit) else return
+  for name in parsed.names() { @mention(line, name) }
   match parsed {
     :units(unit) => @unit = unit
     :axis(name, edge) => {
@@ -67,6 +76,22 @@ fn Draft.add_line(edit self, line: Int, text: Str) {
       @axes[@axes.size - 1].add_dimension(line, from, to, distance)
     }
   }
+}
+
+// A lookalike would pass for another feature, and the real one wouldn't get its dimension or hold.
+fn Draft.mention(edit self, line: Int, name: Str) {
+  first = @first_mentions.get_or_insert(appearance(name), Mention { line, name })
+  if first.name != name {
+    fail Mistake {
+      message: "{name} looks like {first.name} on line {first.line}, "
+        + "but is typed with other characters",
+    }
+  }
+}
+
+// Leaves out invisible characters, and has one form for each letter. Case and accents still count.
+fn appearance(name: Str) -> Text {
+  unicode.nfkc(unicode.split_where(name, char => unicode.is_default_ignorable(char)).join(""))
 }
 
 fn DraftAxis.add_dimension(edit self, line: Int, from: Str, to: Str, distance: Distance) {

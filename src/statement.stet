@@ -15,6 +15,16 @@ pub data Distance { nominal: Length, limits: Limits }
 
 pub data Mistake { message: Text }
 
+// The features and axes that it names, in the line's order.
+pub fn Statement.names(self) -> List<Text> {
+  match self {
+    :units(_) => []
+    :axis(name, edge) => [name, edge]
+    :hold(scope, _) => [scope.feature, scope.axis].filter_map(name => name)
+    :dimension(from, to, _) => [from, to]
+  }
+}
+
 // Returns none for a line that's blank or only a comment.
 pub fn parse(line: Str, unit: Unit) -> Statement? {
   words = words_before_comment(line)
