@@ -24,6 +24,10 @@ test "a distance that could be misread is refused" {
   expect parse("a to b {text}", :mm) fails Mistake { .. }
 }
 
+test "a size with a space before its thousands isn't cut short" {
+  expect parse("a to b 1 000 +0.1", :mm) fails Mistake { .. }
+}
+
 test "a hold is the whole band, and may name a feature and an axis" {
   band = 20 * length.micrometer
   expect parse("hold ±0.01", :mm) == :hold(Scope {}, band)
