@@ -28,6 +28,27 @@ test "a size with a space before its thousands isn't cut short" {
   expect parse("a to b 1 000 +0.1", :mm) fails Mistake { .. }
 }
 
+type Thousands = Int where 1 <= it <= 2000
+type Units = Int where 0 <= it <= 999
+
+test "a number in groups is refused, wherever it stands" (thousands: Thousands, units: Units) {
+  for space in [" ", "\u{a0}", "\u{202f}"] {
+    for fraction in ["", ".", ".0", ".5"] {
+      number = "{(1000 * thousands + units).with_commas().replace(",", space)}{fraction}"
+      for form in ["N", "N ±1", "N +1", "N -1", "N 0", "N +1 -1", "N..9999999", "1 ±N", "1 +N"] {
+        expect parse("a to b {form.replace("N", number)}", :mm) fails Mistake { .. }
+      }
+
+      expect parse("hold ±{number}", :mm) fails Mistake { .. }
+    }
+  }
+}
+
+test "a deviation of zero needs no sign" {
+  zero = each("0", "0.", "0.000", ".000", "+0", "-000")
+  expect shown_distance(each("20 +0.1 {zero}", "20 {zero} +0.1")) == "20.000: 20.000 to 20.100"
+}
+
 test "a hold is the whole band, and may name a feature and an axis" {
   band = 20 * length.micrometer
   expect parse("hold ±0.01", :mm) == :hold(Scope {}, band)
