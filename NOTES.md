@@ -26,6 +26,7 @@
 - A distance is never negative, so the feature that's lower on the axis comes first. A feature
   that's before the reference edge has a negative position.
 - A number has at most 8 decimal places and goes up to 92 billion. It's never rounded as it's read.
+  Its digits can't be grouped, so `1 000 +0.1` is refused.
 - A feature is on an axis only if a dimension there names it.
 - The reference edge is at exactly 0, takes no share of a tolerance, and isn't in the tables.
 - A `hold` line covers the whole file, wherever it is. The most specific wins: feature and axis,

@@ -121,7 +121,12 @@ fn with_plus_minus(text: Str) -> Text { text.replace("+/-", "±").replace("+-", 
 fn parse_deviation(text: Str, unit: Unit) -> Length {
   if text.strip_prefix("+") is some(digits) { return parse_number(digits, unit) }
   if text.strip_prefix("-") is some(digits) { return -parse_number(digits, unit) }
-  if parse_number(text, unit) != 0 { fail expected("+ or - before '{text}'") }
+
+  // Only zero needs no sign, but the 000 of `1 000 +0.1` is part of the size.
+  if parse_number(text, unit) != 0 or text.starts_with("00") {
+    fail expected("+ or - before '{text}', or no space inside a number")
+  }
+
   0
 }
 
