@@ -12,6 +12,7 @@ import time
 from fractions import Fraction
 
 COUNT = int(sys.argv[1]) if len(sys.argv) > 1 else 1000
+MOST_SECONDS = 10 * max(1, COUNT / 1000) ** 2  # This leaves room for a much slower machine.
 MICROMETER = Fraction(1, 1000)
 INCH = Fraction("25.4")
 HOLD = 2 * Fraction("0.0002") * INCH
@@ -38,10 +39,19 @@ def run(lines, *options):
     return subprocess.run(command, input="\n".join(lines), capture_output=True, encoding="utf-8")
 
 
-def check(shape, pairs):
+def either_way(start, end):
+    return rng.randrange(50, 2000), rng.randrange(50, 2000)
+
+
+def oversize_steps(start, end):
+    """Each step may only be long, and the other dimensions are too loose to matter."""
+    return (rng.randrange(250, 8000), 0) if end - start == 1 else (8000 * COUNT, 8000 * COUNT)
+
+
+def check(shape, pairs, deviations):
     lines, dimensions = ["units inch", "hold ±.0002", "axis X from f0"], []
     for start, end in rng.sample(pairs, len(pairs)):
-        above, below = inches(rng.randrange(50, 2000)), inches(rng.randrange(50, 2000))
+        above, below = map(inches, deviations(start, end))
         size = end - start
         lines.append(f"f{start} to f{end} {size} +{above} -{below}")
         low, high = (size - Fraction(below)) * INCH, (size + Fraction(above)) * INCH
@@ -49,7 +59,9 @@ def check(shape, pairs):
 
     began = time.monotonic()
     table = run(lines, "--csv")
-    print(f"{shape}: {time.monotonic() - began:.2f} s")
+    seconds = time.monotonic() - began
+    print(f"{shape}: {seconds:.2f} s")
+    assert seconds < MOST_SECONDS, shape
     assert (table.returncode, table.stderr) == (0, ""), table.stderr
 
     limits = {}
@@ -83,4 +95,5 @@ def check(shape, pairs):
 
 
 for shape, pairs in SHAPES.items():
-    check(shape, pairs)
+    check(shape, pairs, either_way)
+check("fan of oversize steps", SHAPES["fan"], oversize_steps)
