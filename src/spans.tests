@@ -1,3 +1,6 @@
+import random
+import tasks
+
 type Point = Int where 0 <= it < 4
 type Offset = Int where -4 <= it <= 4
 type Width = Int where -1 <= it <= 6
@@ -69,4 +72,59 @@ test "along one chain, the extremes are the sums of the limits" (links: List<(i8
   }
 
   expect extremes(spans, expected.size) == expected
+}
+
+// Returns the numbers below `count` in order, in reverse, with the even ones first, or shuffled.
+fn in_some_order(count: Size, edit rng: random.Rng) -> List<Size> {
+  var numbers = List.filled_by(count, at => Size(at))
+  match rng.below(4) {
+    0 => {}
+    1 => numbers.reverse()
+    2 => numbers.sort_by(number => number % 2)
+    else => rng.shuffle(edit numbers)
+  }
+
+  numbers
+}
+
+// A solver that needed a pass over all the spans for each link would take many times the limit.
+test "a long chain settles quickly, in whatever order it comes" (seed: u64) {
+  set_time_limit(120s)
+  count = 20_000
+  loose: Length = 1_000_000_000
+  var rng = random.new(seed)
+  points = in_some_order(count, edit rng)
+
+  // Either every link pulls the next point down, or one pull has to travel the whole chain.
+  every_link_pulls = rng.below(2) == 0
+  var start = List<Length>.filled(count, 0), links = List<Span>()
+  if not every_link_pulls { start[points[0]] = -10 * count }
+  var expected = start
+  for at in 1..count {
+    (from, to) = (points[at - 1], points[at])
+    most = i128(1 + rng.below(9)) * if every_link_pulls { -1 } else { 1 }
+    link = Span { from, to, least: -loose, most }
+    links.push(
+      if rng.below(2) == 0 { link } else { Span { from: to, to: from, least: -most, most: loose } }
+    )
+    links.push(Span { from: points[0], to, least: -loose, most: loose })
+    expected[to] = expected[from] + most
+  }
+
+  var spans = in_some_order(links.size, edit rng).map(index => links[index])
+  limits = tasks.Limits { cpu: :total(2s) }
+  expect tasks.isolated(limits: limits, () => settle(spans, start) == :settled(expected))
+
+  // One more span asks for just more than the whole chain can give.
+  (first, last) = (points[0], points[count - 1])
+  spans.push(Span {
+    from: first,
+    to: last,
+    least: expected[last] - expected[first] + 1,
+    most: loose,
+  })
+
+  expect tasks.isolated(limits: limits, () => {
+    settle(spans, start) is :contradiction(moves) and moves.size == count
+  })
 }
