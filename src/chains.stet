@@ -126,11 +126,3 @@ pub fn mismatches(axis: Axis, nominals: [Length]) -> List<Mismatch> {
     })
     .filter(mismatch => mismatch.by_chains != mismatch.dimension.nominal)
 }
-
-// Returns the dimensions in order out from the reference edge, which is the quickest order to solve
-// them in. Any that have no chain come first.
-pub fn outward(axis: Axis, chains: [Chain?]) -> List<Dimension> {
-  axis.dimensions.sorted_by(dimension => {
-    (chains[dimension.from]?.depth else 0) + (chains[dimension.to]?.depth else 0)
-  })
-}

@@ -45,9 +45,8 @@ pub fn convert(axis: Axis) -> Conversion {
   if not found.is_empty() { fail Refusal { problems: found } }
 
   nominals = feature_chains.map(chain => chain?.nominal else panic("a missing chain is a problem"))
-  dimensions = chains.outward(axis, feature_chains)
-  bands = sharing.share(dimensions, axis.narrowest_bands())
-  Conversion { axis, nominals, limits: placement.place(dimensions, bands) }
+  bands = sharing.share(axis.dimensions, axis.narrowest_bands())
+  Conversion { axis, nominals, limits: placement.place(axis.dimensions, bands) }
 }
 
 // The sizes that a dimension can have on parts that are within the new limits.

@@ -42,7 +42,7 @@ pub fn find(axis: Axis, feature_chains: [Chain?]) -> List<Problem> {
   }
 
   count = axis.features.size
-  var rest = chains.outward(axis, feature_chains)
+  var rest = axis.dimensions
   while take_loop(edit rest, rest.map(dimension => dimension.span()), count) is some(legs) {
     found.push(:conflict(legs))
   }

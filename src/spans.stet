@@ -1,6 +1,6 @@
 // Finds positions that keep a set of distances within their limits, or a loop that shows that
-// there are none. This is the Bellman-Ford method for difference constraints. The graph library's
-// version has 32-bit costs, which can't hold a Length.
+// there are none. This is the Bellman-Ford method for difference constraints, with Tarjan's subtree
+// disassembly. The graph library's version has 32-bit costs, which can't hold a Length.
 import ./length { Length, Limits }
 
 // The position of `to`, minus that of `from`, has to be at least `least` and at most `most`.
@@ -29,8 +29,7 @@ pub type Outcome =
   // each goes as far up the axis as it may, they end below where they began.
   | contradiction(List<Move>)
 
-// Lowers the positions as little as it can, until every span holds. It takes only a few sweeps if
-// the spans are in order along their chains.
+// Lowers the positions as little as it can, until every span holds.
 pub fn settle(spans: [Span], take positions: List<Length>) -> Outcome {
   claim if result is :settled(settled) {
     settled.size == (old positions).size and every span in spans { span.holds(settled) }
@@ -43,16 +42,12 @@ pub fn settle(spans: [Span], take positions: List<Length>) -> Outcome {
     }
   }
 
-  var lowered_by = List<Move?>.filled(positions.size, none)
-  while not spans.all(span => span.holds(positions)) {
-    for index, span in spans { enforce(span, index, edit positions, edit lowered_by) }
-    for index, span in reverse spans { enforce(span, index, edit positions, edit lowered_by) }
-    if find_loop(spans, lowered_by) is some(moves) {
-      if not cannot_close(spans, moves) { panic("positions that lower each other can't settle") }
-      return :contradiction(moves)
-    }
+  if lower(spans, edit positions) is some(moves) {
+    if not cannot_close(spans, moves) { panic("positions that lower each other can't settle") }
+    return :contradiction(moves)
   }
 
+  if not spans.all(span => span.holds(positions)) { panic("lowering ends when every span holds") }
   :settled(positions)
 }
 
@@ -83,20 +78,17 @@ fn highest(spans: [Span], count: Size) -> List<Length> {
   positions.map(position => position - positions[0])
 }
 
-fn enforce(span: Span, index: Size, edit positions: [Length], edit lowered_by: [Move?]) {
-  if positions[span.to] > positions[span.from] + span.most {
-    positions[span.to] = positions[span.from] + span.most
-    lowered_by[span.to] = Move { span: index, is_forward: true }
-  }
-
-  if positions[span.from] > positions[span.to] - span.least {
-    positions[span.from] = positions[span.to] - span.least
-    lowered_by[span.from] = Move { span: index, is_forward: false }
-  }
-}
-
 fn Move.start(self, spans: [Span]) -> Size {
   if @is_forward { spans[@span].from } else { spans[@span].to }
+}
+
+fn Move.end(self, spans: [Span]) -> Size {
+  if @is_forward { spans[@span].to } else { spans[@span].from }
+}
+
+// How far up the axis the move may go.
+fn Move.reach(self, spans: [Span]) -> Length {
+  if @is_forward { spans[@span].most } else { -spans[@span].least }
 }
 
 // Whether the moves make a loop that ends below where it began, however far up each of them goes.
@@ -118,35 +110,73 @@ fn cannot_close(spans: [Span], moves: [Move]) -> Bool {
     }
 
     if move.start(spans) != at { return false }
-    span = spans[move.span]
-    at = if move.is_forward { span.to } else { span.from }
-    furthest += if move.is_forward { span.most } else { -span.least }
+    at = move.end(spans)
+    furthest += move.reach(spans)
   }
 
   at == first and furthest < 0
 }
 
-// Positions that lowered each other in a circle would go on falling forever. If the spans can't all
-// hold, such a circle appears within as many sweeps as there are positions.
-fn find_loop(spans: [Span], lowered_by: [Move?]) -> List<Move>? {
-  var reached_from = List<Size?>.filled(lowered_by.size, none)
-  for first in 0..lowered_by.size {
-    var at = first
-    while reached_from[at] is none and lowered_by[at] is some(move) {
-      reached_from[at] = first
-      at = move.start(spans)
-    }
+// What `lower` knows about one position.
+type Progress {
+  moves: List<Move> = [],  // Those that start here.
+  lowered_by: Move? = none,
+  is_waiting: Bool = true,  // It's in the queue to have its moves tried.
+  is_stale: Bool = false,   // What lowered it has fallen since, so it's going to fall again.
+}
 
-    if reached_from[at] == first { return loop_through(at, spans, lowered_by) }
+// Has each position pull down its neighbors until none has to. Returns a loop if some positions
+// lower each other in a circle, since they would go on falling forever.
+fn lower(spans: [Span], edit positions: [Length]) -> List<Move>? {
+  var progress = List.filled(positions.size, Progress {}), waiting = Deque<Size>()
+  for index, span in spans {
+    progress[span.from].moves.push(Move { span: index, is_forward: true })
+    progress[span.to].moves.push(Move { span: index, is_forward: false })
+  }
+
+  for at in 0..positions.size { waiting.push_back(at) }
+  while waiting.pop_front() is some(at) {
+    progress[at].is_waiting = false
+    if progress[at].is_stale { continue }
+    for index in 0..progress[at].moves.size {
+      move = progress[at].moves[index]
+      (next, furthest) = (move.end(spans), positions[at] + move.reach(spans))
+      if positions[next] <= furthest { continue }
+
+      positions[next] = furthest
+      mark_stale(next, spans, edit progress)
+      progress[next].lowered_by = move
+
+      // This is so only if `next` had lowered `at`, which closes a circle.
+      if progress[at].is_stale { return loop_through(next, spans, progress) }
+
+      progress[next].is_stale = false
+      if not progress[next].is_waiting { waiting.push_back(next) }
+      progress[next].is_waiting = true
+    }
   }
 
   none
 }
 
-fn loop_through(first: Size, spans: [Span], lowered_by: [Move?]) -> List<Move> {
+// Marks a position and all that it has lowered, directly or not. To go on from those would be
+// wasted work, and a chain would then be walked again for each of its links.
+fn mark_stale(first: Size, spans: [Span], edit progress: [Progress]) {
+  var rest: List<Size> = [first]
+  while rest.pop() is some(at) {
+    may_have_lowered = not progress[at].is_stale and not progress[at].is_waiting
+    progress[at].is_stale = true
+    if not may_have_lowered { continue }
+    for move in progress[at].moves {
+      if progress[move.end(spans)].lowered_by == move { rest.push(move.end(spans)) }
+    }
+  }
+}
+
+fn loop_through(first: Size, spans: [Span], progress: [Progress]) -> List<Move> {
   var moves = List<Move>(), at = first
   loop {
-    move = lowered_by[at] else panic("every position in a loop was lowered")
+    move = progress[at].lowered_by else panic("every position in a loop was lowered")
     moves.push(move)
     at = move.start(spans)
     if at == first { return moves.reversed() }

@@ -1,5 +1,4 @@
 // Works out which limits are tighter than the drawing, and why.
-import ./chains
 import ./conversion { Conversion }
 import ./drawing { Dimension }
 import ./length { Length, Limits, micrometer }
@@ -20,7 +19,7 @@ pub data Tightening { feature: Size, by_drawing: Limits, changes: List<Change> }
 // Leaves out the features whose limits are just the drawing's.
 pub fn find(converted: Conversion) -> List<Tightening> {
   axis = converted.axis
-  drawn = chains.outward(axis, chains.follow(axis)).map(dimension => dimension.span())
+  drawn = axis.dimensions.map(dimension => dimension.span())
   var found = List<Tightening>()
   for feature, by_drawing in spans.extremes(drawn, axis.features.size) {
     changes = Side.all.filter_map(side => change(converted, feature, by_drawing, side))
