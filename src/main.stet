@@ -86,6 +86,9 @@ fn report_error(exit_code: u8, message: Str) -> u8 {
 fn main() -> u8 {
   claim if convert_all failed :refused(_) { result == 1 and io.printed() == [] }
 
+  // Once the options are accepted, the exit code is 0 only if the tables were written.
+  claim if result == 0 { run returned _ or cli.read failed _ }
+
   options = cli.read<Options>("chaindim") catch e { return cli.report(e) }
   run(options) catch failure {
     return match failure {
