@@ -1,22 +1,5 @@
 # Notes
 
-## Open questions about the spec
-- **How should a tolerance be divided?** The spec only says to respect what the shop can hold. Each
-  feature gets that much first, and what's left is shared equally.
-- **Does a loop conflict when its nominal sizes don't add up, but its tolerances overlap?** Parts
-  can meet such a drawing, so it's converted, with a warning.
-- **Should the sound features get limits when another has a problem?** They don't, on any axis,
-  since a table with a gap in it could accept a bad part.
-- **Should the limits include a feature's nominal position where they can?** Bands are centered, so
-  they may not. With `left to a 20 ±0.1` and two steps of `30 +0.2 -0.1`, the last feature gets
-  80.025 to 80.175, and a part that's exactly nominal is rejected. The report says so, but the CSV
-  doesn't.
-- **Should a drawing have to list its features?** It doesn't, so a misspelled name (`Hole` for
-  `hole`, or a Cyrillic `а` for a Latin one) is a new feature. If it has a chain, the only sign is
-  an extra row, and the real feature isn't held to that dimension.
-- **May a tolerance reach below zero?** It may, and the two features can then be in either order, as
-  `0 ±0.03` needs. So `a to b 0.01 +0 -0.1` accepts `b` as far as 0.09 before `a`.
-
 ## Rules that must always hold
 1. A part that's within all the new limits meets every dimension of the drawing.
 2. Every limit is a whole micrometer, and rounding never lets in a size that the drawing rules out.
@@ -26,8 +9,17 @@
 5. A drawing that can be read is refused only if no limits could keep the rules above.
 6. No tolerance is wasted: no limit could be a micrometer wider without breaking a dimension.
 7. Every limit that's tighter than the drawing is shown, with its cause.
+8. No `hold` line quietly replaces another that covers exactly the same.
 
 ## Other rules
+- Each feature gets what the shop can hold, and the rest of a tolerance is shared equally.
+- A loop whose nominal sizes disagree, but whose tolerances overlap, is converted with a warning.
+- A problem on one axis withholds every table, since a table with a gap could accept a bad part.
+- Bands stay centered, even where that leaves out the nominal position, since a machinist aims at
+  the middle of a tolerance. The report says so, and the CSV has no column for it.
+- A drawing doesn't list its features.
+- A tolerance may reach below zero, and is taken as written. So `a to b 0.01 +0 -0.1` accepts `b` as
+  far as 0.09 before `a`.
 - A name is one word, and case matters. It can't begin with `#`, and a comment needs a space after
   its `#`, so that `#1 to #2 …` is refused and not skipped.
 - A name has to be typed the same way all through a file. Two that differ only in invisible
@@ -41,6 +33,7 @@
   A `hold` for it is accepted, and has no effect on that axis.
 - A `hold` line covers the whole file, wherever it is. The most specific wins: feature and axis,
   then feature, then axis, then neither. One that names an unknown feature or axis is refused.
+  So is one that covers exactly what an earlier one does, even with the same tolerance.
 - A hold's band is rounded up to a whole micrometer before it's used.
 - When micrometers don't divide evenly, the features that are named first get the odd ones.
 - A band with room to move is put halfway between its lowest and highest places, rounding down.
