@@ -255,6 +255,57 @@ test "a name with a hidden character in it doesn't become a second feature" with
   })
 }
 
+test "a stray capital letter doesn't make a second feature or axis" with scenarios {
+  (options, input, message) = each(
+    (
+      "",
+      "hold ±0.01\naxis X from left\nleft to hole 20 ±0.5\nleft to bore 50 ±0.5\n"
+        + "Hole to bore 30 ±0.05\n",
+      "line 5: feature Hole differs only in case from hole on line 3",
+    ),
+    (
+      "--csv",
+      "hold ±0.02\nhold ±0.005 for bore\naxis X from left\nleft to bore 50 ±0.1\n"
+        + "axis Y from base\nbase to BORE 12 ±0.1\n",
+      "line 6: feature BORE differs only in case from bore on line 2",
+    ),
+    (
+      "",
+      "hold ±0.01\naxis X from край\nкрай to паз 20 ±0.1\nКрай to бурт 50 ±0.1\n",
+      "line 4: feature Край differs only in case from край on line 2",
+    ),
+    (
+      "",
+      "hold ±0.01\naxis X from left\nleft to a 20 ±0.5\nleft to b 50 ±0.5\n"
+        + "axis x from a\na to b 30 ±0.05\n",
+      "line 5: axis x differs only in case from X on line 2",
+    ),
+  )
+  with_tool(() => {
+    expect run_command(options, input: input)
+      == CommandResult { exit_code: 2, stderr: "chaindim: {message}\n" }
+  })
+}
+
+test "names keep their capitals and accents, and axis X may have a feature x" with scenarios {
+  header = "axis,reference,feature,nominal_mm,low_mm,high_mm\r\n"
+  (dimensions, rows) = each(
+    (
+      "left to Hole 20 ±0.5\nleft to bore 50 ±0.5\nHole to bore 30 ±0.05\n",
+      "X,left,Hole,20.000,19.975,20.025\r\nX,left,bore,50.000,49.975,50.025\r\n",
+    ),
+    (
+      "left to x 10 ±0.1\nleft to cote 20 ±0.1\nleft to côte 20 ±0.2\n",
+      "X,left,x,10.000,9.900,10.100\r\nX,left,cote,20.000,19.900,20.100\r\n"
+        + "X,left,côte,20.000,19.800,20.200\r\n",
+    ),
+  )
+  with_tool(() => {
+    expect run_command("--csv", input: "hold ±0.01\naxis X from left\n{dimensions}")
+      == CommandResult { stdout: header + rows }
+  })
+}
+
 // Changes one byte of a valid drawing, or cuts the drawing off there.
 test "a damaged drawing doesn't hang or crash the program" (position: u16, new_byte: u8?) {
   var input = copy plate.bytes
