@@ -156,6 +156,124 @@ test "names that differ in an accent are different" {
   expect axes[0].features.size == 3
 }
 
+// Each place where a name can stand, which is on the first of its lines. AXIS is a new axis.
+table Place        | kind: Str | lines: Str {
+  dimension_start  | "feature" | "NAME to b 1 ±1"
+  dimension_end    | "feature" | "b to NAME 1 ±1"
+  reference_edge   | "feature" | "axis AXIS from NAME\nNAME to b 1 ±1"
+  hold_for         | "feature" | "hold ±2 for NAME\nNAME to b 1 ±1"
+  hold_for_on_axis | "feature" | "hold ±2 for NAME on AXIS\naxis AXIS from b\nb to NAME 1 ±1"
+  axis             | "axis"    | "axis NAME from b\nb to c 1 ±1"
+  hold_on          | "axis"    | "hold ±2 on NAME\naxis NAME from b\nb to c 1 ±1"
+  hold_on_for_c    | "axis"    | "hold ±2 for c on NAME\naxis NAME from b\nb to c 1 ±1"
+}
+
+test "two features or two axes can't differ only in case, wherever they stand" {
+  (one, other) = each(("hole", "Hole"), ("ПАЗ", "паз"), ("al\u{e9}sage", "ALE\u{200b}\u{301}SAGE"))
+  (first, second) = (each(Place.all), each(Place.all))
+  before = "hold ±1\naxis X from b\nb to c 1 ±1\n"
+    + first.lines.replace("AXIS", "Y").replace("NAME", one)
+    + each("\n", "\naxis W from c\nc to b 1 ±1\n")
+  text = before + second.lines.replace("AXIS", "Z").replace("NAME", other)
+  if first.kind == second.kind {
+    expect refusal(text)
+      == "{before.count("\n") + 1}: {second.kind} {other} differs only in case from {one} on line 4"
+  } else {
+    names = parse(text).flat_map(axis => [axis.name] + axis.features.map(feature => feature.name))
+    expect names.has(one) and names.has(other)
+  }
+}
+
+// Gives each name a line, from line 3 on.
+fn with_features(names: [Text]) -> Text {
+  "hold ±1\naxis X from edge\n" + names.map(name => "edge to {name} 1 ±1\n").join("")
+}
+
+fn check_case_clash(one: Str, other: Str) {
+  expect refusal(with_features([one, other]))
+    == "4: feature {other} differs only in case from {one} on line 3"
+}
+
+test "no letter of any alphabet makes a second name by changing its case" {
+  ranges = unicode.category_ranges("L") else panic("Unicode has it")
+  for range in ranges.chunks(2) {
+    for code in range[0]..=range[1] {
+      letter = Char.of(u32(code)) else panic("it's a character")
+      if not unicode.is_lower(letter) and unicode.lower_char(letter) == letter { continue }
+      name = "1{letter}"
+      for other in [unicode.upper(name), unicode.lower(name), "1{unicode.title_char(letter)}"] {
+        if other != name { check_case_clash(name, other) }
+      }
+    }
+  }
+}
+
+test "case is ignored in whole words, and along with how a letter is typed" {
+  (one, other) = each(
+    ("Maß", "MASS"),
+    ("οδος", "ΟΔΟΣ"),
+    ("dış_iç", "DIŞ_İÇ"),
+    ("kırık_pim", "KIRIK_PIM"),
+    ("\u{fb01}llet", "Fillet"),
+    ("a1", "\u{ff21}1"),
+    ("h²", "H2"),
+    ("№1", "NO1"),
+  )
+  check_case_clash(one, other)
+  check_case_clash(other, one)
+}
+
+// The two cases of a letter. Turkish pairs ı with I, and i with İ.
+table Letter | small: Str | capital: Str {
+  o          | "o"        | "O"
+  accented_o | "ô"        | "Ô"
+  cyrillic_o | "\u{43e}"  | "\u{41e}"
+  i          | "i"        | "I"
+  accented_i | "í"        | "Í"
+  dotless_i  | "ı"        | "I"
+  dotted_i   | "i"        | "İ"
+}
+
+data Typed { letter: Letter, is_capital: Bool }
+
+fn Typed.text(self) -> Str {
+  if @is_capital { @letter.capital } else { @letter.small }
+}
+
+fn Typed.could_be(self, other: Typed) -> Bool {
+  Letter.all.any(letter => {
+    [@text(), other.text()].all(text => text == letter.small or text == letter.capital)
+  })
+}
+
+test "a file is refused just when two names differ only in case" (words: List<(Typed, Typed)>) {
+  names = words.map(((first, second)) => "{first.text()}-{second.text()}")
+  for at, word in words {
+    for earlier_at, earlier in words[..at] {
+      if names[earlier_at] != names[at]
+          and word.0.could_be(earlier.0)
+          and word.1.could_be(earlier.1) {
+        expect refusal(with_features(names))
+          == "{at + 3}: feature {names[at]} differs only in case from {names[earlier_at]} "
+            + "on line {earlier_at + 3}"
+        return
+      }
+    }
+  }
+
+  expect parse(with_features(names + ["end"]))[0].features.map(feature => feature.name)
+    == ["edge"] + Set.of(names).keys() + ["end"]
+}
+
+test "an I with a dot and one without are different letters" {
+  (one, other) = each(("kir", "kır"), ("KİR", "KIR"), ("KİR", "kır"))
+  expect refusal(with_features([one, other])) == "accepted"
+
+  // This one is a second spelling of only the later name.
+  expect refusal(with_features(["kır", "kir", "KİR"]))
+    == "5: feature KİR differs only in case from kir on line 4"
+}
+
 // The rest of this file writes out generated drawings, and works out by itself what they say.
 type Name = edge | a | b | c
 type Places = Int where 0 <= it <= 8
