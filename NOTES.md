@@ -1,5 +1,9 @@
 # Notes
 
+## Open questions about the spec
+- **Are `Maße` and `Masse` one name?** Both are `MASSE` in capitals, and Unicode counts them as
+  differing only in case, so a file that has both is refused. The same goes for Greek `ς` and `σ`.
+
 ## Rules that must always hold
 1. A part that's within all the new limits meets every dimension of the drawing.
 2. Every limit is a whole micrometer, and rounding never lets in a size that the drawing rules out.
@@ -10,6 +14,8 @@
 6. No tolerance is wasted: no limit could be a micrometer wider without breaking a dimension.
 7. Every limit that's tighter than the drawing is shown, with its cause.
 8. No `hold` line quietly replaces another that covers exactly the same.
+9. No drawing is converted if two of its features, or two of its axes, have names that differ only
+   in case.
 
 ## Other rules
 - Each feature gets what the shop can hold, and the rest of a tolerance is shared equally.
@@ -20,10 +26,13 @@
 - A drawing doesn't list its features.
 - A tolerance may reach below zero, and is taken as written. So `a to b 0.01 +0 -0.1` accepts `b` as
   far as 0.09 before `a`.
-- A name is one word, and case matters. It can't begin with `#`, and a comment needs a space after
-  its `#`, so that `#1 to #2 …` is refused and not skipped.
+- A name is one word. It can't begin with `#`, and a comment needs a space after its `#`, so that
+  `#1 to #2 …` is refused and not skipped.
 - A name has to be typed the same way all through a file. Two that differ only in invisible
-  characters, or in the form of a letter (`ﬁ` and `fi`, `²` and `2`), are refused.
+  characters, or in the form of a letter (`ﬁ` and `fi`, `²` and `2`), are refused, even if one is
+  an axis and the other a feature. Two features, or two axes, that also differ in case are refused.
+- The Turkish pairs `ı` and `I`, and `i` and `İ`, differ only in case, as `i` and `I` do. But `ı`
+  and `i` are different letters, and so are `I` and `İ`.
 - A size, or one of two limits, can't have a minus sign, so the feature that's lower on the axis
   comes first. A feature that's before the reference edge has a negative position.
 - A number has at most 8 decimal places and goes up to 92 billion. It's never rounded as it's read.

@@ -1,8 +1,8 @@
 // Reads a drawing file into its axes, and gives each feature the band that the shop can hold.
-import unicode
 import ./drawing { Axis, Dimension, Feature, reference }
 import ./length { Length, Unit }
-import ./statement { Distance, Mistake, Scope, Statement }
+import ./spelling
+import ./statement { Distance, Kind, Mistake, Scope, Statement }
 
 // `line` is none if the file as a whole is at fault.
 pub data Invalid { line: Int?, message: Text }
@@ -23,7 +23,8 @@ type Draft {
   unit: Unit = :mm,
   axes: List<DraftAxis> = [],
   holds: Map<Scope, Hold> = Map(),
-  first_mentions: Map<Text, Mention> = Map(),  // By each name's appearance.
+  first_mentions: Map<Text, Mention> = Map(),           // By each name's appearance.
+  spellings: Map<(Kind, Text), List<Mention>> = Map(),  // First mentions, by kind and rough key.
 }
 
 pub fn parse(contents: [u8]) -> List<Axis> {
@@ -51,7 +52,11 @@ pub fn parse(contents: [u8]) -> List<Axis> {
 
 fn Draft.add_line(edit self, line: Int, text: Str) {
   parsed = statement.parse(text, @unit) else return
-  for name in parsed.names() { @mention(line, name) }
+  for (kind, name) in parsed.names() {
+    @check_lookalike(line, name)
+    @check_case(line, kind, name)
+  }
+
   match parsed {
     :units(unit) => @unit = unit
     :axis(name, edge) => {
@@ -79,8 +84,8 @@ fn Draft.add_line(edit self, line: Int, text: Str) {
 }
 
 // A lookalike would pass for another feature, and the real one wouldn't get its dimension or hold.
-fn Draft.mention(edit self, line: Int, name: Str) {
-  first = @first_mentions.get_or_insert(appearance(name), Mention { line, name })
+fn Draft.check_lookalike(edit self, line: Int, name: Str) {
+  first = @first_mentions.get_or_insert(spelling.appearance(name), Mention { line, name })
   if first.name != name {
     fail Mistake {
       message: "{name} looks like {first.name} on line {first.line}, "
@@ -89,9 +94,17 @@ fn Draft.mention(edit self, line: Int, name: Str) {
   }
 }
 
-// Leaves out invisible characters, and has one form for each letter. Case and accents still count.
-fn appearance(name: Str) -> Text {
-  unicode.nfkc(unicode.split_where(name, char => unicode.is_default_ignorable(char)).join(""))
+// A stray capital would do the same harm. But an axis and a feature may differ only in case.
+fn Draft.check_case(edit self, line: Int, kind: Kind, name: Str) {
+  edit similar = @spellings.get_or_insert((kind, spelling.rough_key(name)), [])
+  if similar.any(earlier => earlier.name == name) { return }
+  if similar.first_where(earlier => spelling.is_same_name(earlier.name, name)) is some(first) {
+    fail Mistake {
+      message: "{kind.name} {name} differs only in case from {first.name} on line {first.line}",
+    }
+  }
+
+  similar.push(Mention { line, name })
 }
 
 fn DraftAxis.add_dimension(edit self, line: Int, from: Str, to: Str, distance: Distance) {

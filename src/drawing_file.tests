@@ -41,12 +41,6 @@ test "the most specific hold wins, wherever its line is" {
     == [[0, 10, 4], [0, 2, 4, 6], [0, 8]]
 }
 
-test "names that differ only in case are different" {
-  axes = parse("hold ±1\naxis X from a\na to A 1 ±1\naxis x from A\nA to a 1 ±1\nhold ±2 for a")
-  expect axes.map(axis => axis.features.map(feature => (feature.name, feature.hold / micrometer)))
-    == [[("a", 0), ("A", 2000)], [("A", 0), ("a", 4000)]]
-}
-
 test "a file from Windows is read" {
   expect parse("\u{feff}hold ±1\r\naxis X from a\r\na to b 1 ±1\r\n").size == 1
 }
@@ -62,8 +56,9 @@ test "a mistake is reported with its line" {
   expect refusal(good + "axis X from b") == "4: axis X already began on line 2"
   expect refusal(good + "axis Y from b") == "4: axis Y has no dimensions"
   expect refusal(good + "\nhold ±2") == "5: line 1 already gives this hold"
-  expect refusal(good + "hold ±2 " + each("for B", "on Y", "for b on Y"))
+  expect refusal(good + "hold ±2 " + each("for c", "on Y", "for b on Y", "for x", "on B"))
     == "4: the drawing has no such feature or axis"
+  expect refusal(good + "hold ±2 for B") == "4: feature B differs only in case from b on line 3"
   expect refusal("a to b 1 ±1") == "1: expected 'axis NAME from EDGE' first"
   expect refusal("") == "0: the drawing has no axis"
   expect refusal([0xb1]) == "0: the drawing isn't UTF-8 text"

@@ -13,15 +13,20 @@ pub data Scope { feature: Text? = none, axis: Text? = none }
 
 pub data Distance { nominal: Length, limits: Limits }
 
+pub type Kind = feature | axis
+
 pub data Mistake { message: Text }
 
 // The features and axes that it names, in the line's order.
-pub fn Statement.names(self) -> List<Text> {
+pub fn Statement.names(self) -> List<(Kind, Text)> {
   match self {
     :units(_) => []
-    :axis(name, edge) => [name, edge]
-    :hold(scope, _) => [scope.feature, scope.axis].filter_map(name => name)
-    :dimension(from, to, _) => [from, to]
+    :axis(name, edge) => [(:axis, name), (:feature, edge)]
+    :hold(scope, _) => [
+      scope.feature.map(name => (Kind.feature, name)),
+      scope.axis.map(name => (Kind.axis, name)),
+    ].filter_map(named => named)
+    :dimension(from, to, _) => [(:feature, from), (:feature, to)]
   }
 }
 
