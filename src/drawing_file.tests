@@ -96,6 +96,23 @@ test "of any set of holds that cover a feature, the most specific wins" {
   expect parse(lines.join("\n"))[0].features[1].hold == (given[0] + 1) * 2000 * micrometer
 }
 
+test "a second hold is refused just when it covers exactly what an earlier one does" {
+  scopes = ["", "on X", "on Y", "for a", "for b", "for a on X", "for a on Y", "for b on X"]
+  (first, second) = (each(scopes), each(scopes))
+  axes = "axis X from e\ne to a 1 ±1\ne to b 1 ±1\naxis Y from e\ne to a 1 ±1\n"
+  before = "hold ±2 {first}\n" + each("", axes)
+  text = before
+    + "hold ±{each(1, 2, 3)} {second}\n"
+    + (if before.contains(axes) { "" } else { axes })
+    + (if first == "" or second == "" { "" } else { "hold ±1" })
+  expect refusal(text)
+    == if first == second {
+      "{before.count("\n") + 1}: line 1 already gives this hold"
+    } else {
+      "accepted"
+    }
+}
+
 // Expects a name to be kept as it's typed, and refused if any one place has it typed another way.
 fn check_lookalikes(usual: Str, other: Str) {
   lines_of_places = [2, 2, 3, 4, 5, 6, 7]

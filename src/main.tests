@@ -306,6 +306,15 @@ test "names keep their capitals and accents, and axis X may have a feature x" wi
   })
 }
 
+test "a later hold doesn't replace one that the work is too tight for" with scenarios {
+  scope = each("", " on X", " for a", " for a on X")
+  input = "hold ±0.06{scope}\naxis X from left\nleft to a 20 ±0.05\nhold ±0.01{scope}\n"
+  stderr = "chaindim: line 4: line 1 already gives this hold\n"
+  with_tool(() => {
+    expect run_command("", input: input) == CommandResult { exit_code: 2, stderr }
+  })
+}
+
 // Changes one byte of a valid drawing, or cuts the drawing off there.
 test "a damaged drawing doesn't hang or crash the program" (position: u16, new_byte: u8?) {
   var input = copy plate.bytes
