@@ -51,6 +51,12 @@ pub fn parse(contents: [u8]) -> List<Axis> {
 }
 
 fn Draft.add_line(edit self, line: Int, text: Str) {
+  // No hold is ever replaced, and a hold line that's accepted is kept.
+  claim every scope, hold in old @holds { @holds.get(scope) == hold }
+  claim if succeeds and statement.parse(text, old @unit) returns some(:hold(scope, band)) {
+    not (old @holds).has(scope) and @holds.get(scope) == Hold { line, band }
+  }
+
   parsed = statement.parse(text, @unit) else return
   for (kind, name) in parsed.names() {
     @check_lookalike(line, name)
