@@ -26,8 +26,36 @@ type Draft {
   first_mentions: Map<Text, Mention> = Map(),           // By each name's appearance.
   spellings: Map<(Kind, Text), List<Mention>> = Map(),  // First mentions, by kind and rough key.
 }
+  // No name is on record in two spellings.
+  claim every kind: Kind, one: Text, other: Text {
+    if @has_named(kind, one) and @has_named(kind, other) { is_consistent(one, other) }
+  }
+
+  claim every axis in @axes {
+    @has_named(:axis, axis.name) and every name, _ in axis.features { @has_named(:feature, name) }
+  }
+
+spec fn Draft.has_named(self, kind: Kind, name: Str) -> Bool {
+  @spellings.get((kind, spelling.rough_key(name))) is some(similar)
+    and any mention in similar { mention.name == name }
+}
+
+// The two are spelled exactly alike, or else differ in more than case.
+spec fn is_consistent(one: Str, other: Str) -> Bool {
+  one == other or not spelling.is_same_name(one, other)
+}
 
 pub fn parse(contents: [u8]) -> List<Axis> {
+  // No two axes, and no two features on any axes, have names that differ only in case.
+  claim if succeeds {
+    every axis in result, other_axis in result {
+      is_consistent(axis.name, other_axis.name)
+        and every feature in axis.features, other in other_axis.features {
+          is_consistent(feature.name, other.name)
+        }
+    }
+  }
+
   text = contents.utf8() else fail Invalid { line: none, message: "the drawing isn't UTF-8 text" }
   var draft = Draft {}
   for index, line in text.lines() {
@@ -58,7 +86,10 @@ fn Draft.add_line(edit self, line: Int, text: Str) {
   }
 
   parsed = statement.parse(text, @unit) else return
-  for (kind, name) in parsed.names() {
+  names = parsed.names()
+  for at, (kind, name) in names {
+    invariant every done in 0..at { @has_named(names[done].0, names[done].1) }
+
     @check_lookalike(line, name)
     @check_case(line, kind, name)
   }
@@ -102,6 +133,8 @@ fn Draft.check_lookalike(edit self, line: Int, name: Str) {
 
 // A stray capital would do the same harm. But an axis and a feature may differ only in case.
 fn Draft.check_case(edit self, line: Int, kind: Kind, name: Str) {
+  claim if succeeds { @has_named(kind, name) }
+
   edit similar = @spellings.get_or_insert((kind, spelling.rough_key(name)), [])
   if similar.any(earlier => earlier.name == name) { return }
   if similar.first_where(earlier => spelling.is_same_name(earlier.name, name)) is some(first) {
@@ -137,6 +170,10 @@ fn DraftAxis.is_in(self, scope: Scope) -> Bool {
 }
 
 fn DraftAxis.finish(self, holds: Map<Scope, Hold>) -> Axis {
+  claim if succeeds {
+    result.name == @name and every feature in result.features { @features.has(feature.name) }
+  }
+
   if @dimensions.is_empty() {
     fail Invalid { line: @line, message: "axis {@name} has no dimensions" }
   }
