@@ -1,8 +1,7 @@
 # Notes
 
 ## Open questions about the spec
-- **Are `Maße` and `Masse` one name?** Both are `MASSE` in capitals, and Unicode counts them as
-  differing only in case, so a file that has both is refused. The same goes for Greek `ς` and `σ`.
+None.
 
 ## Rules that must always hold
 1. A part that's within all the new limits meets every dimension of the drawing.
@@ -16,6 +15,10 @@
 8. No `hold` line quietly replaces another that covers exactly the same.
 9. No drawing is converted if two of its features, or two of its axes, have names that differ only
    in case.
+10. A measured part is `pass` or `usable` exactly when it has every reading and meets every
+    dimension of the drawing.
+11. `pass` uses the very limits that the inspection tables give.
+12. Every part in the readings gets one verdict, which depends only on its own rows.
 
 ## Other rules
 - Each feature gets what the shop can hold, and the rest of a tolerance is shared equally.
@@ -33,6 +36,7 @@
   an axis and the other a feature. Two features, or two axes, that also differ in case are refused.
 - The Turkish pairs `ı` and `I`, and `i` and `İ`, differ only in case, as `i` and `I` do. But `ı`
   and `i` are different letters, and so are `I` and `İ`.
+- `Maße` beside `Masse` is refused, since both are `MASSE` in capitals. So is Greek `ς` beside `σ`.
 - A size, or one of two limits, can't have a minus sign, so the feature that's lower on the axis
   comes first. A feature that's before the reference edge has a negative position.
 - A number has at most 8 decimal places and goes up to 92 billion. It's never rounded as it's read.
@@ -52,3 +56,13 @@
 - Every feature with no chain, and every dimension that's too tight by itself, is reported in one
   run. A loop that runs through the last line of a reported one may only show up once that's mended.
 - Warnings go to standard error, and don't change the exit code.
+- Nothing in a readings file is trimmed, and case counts. So `p1`, `P1` and `p1 ` are three parts,
+  a reading with a space in or around it is a bad number, and a line of spaces or commas isn't empty.
+- A control character in a part's name is any that a drawing refuses, or a tab. That includes line
+  separators and marks that change the direction of text, which could disguise a verdict.
+- A column that's ignored may be repeated, or have no name.
+- A reference edge's row may be empty. A part that has only such rows, or only empty readings, is
+  still in the batch, and is `incomplete`.
+- Only the first fault in a readings file is reported, though bytes that aren't UTF-8 come before any
+  other. Lines are counted as an editor shows them, and a row that spans several has its first's number.
+- With `--csv`, a part's name is written unaltered, even if a spreadsheet would take it for a formula.
