@@ -223,6 +223,7 @@ test "no letter of any alphabet makes a second name by changing its case" {
 test "case is ignored in whole words, and along with how a letter is typed" {
   (one, other) = each(
     ("Maß", "MASS"),
+    ("Maße", "Masse"),
     ("οδος", "ΟΔΟΣ"),
     ("dış_iç", "DIŞ_İÇ"),
     ("kırık_pim", "KIRIK_PIM"),
