@@ -63,6 +63,7 @@ None.
 - A column that's ignored may be repeated, or have no name.
 - A reference edge's row may be empty. A part that has only such rows, or only empty readings, is
   still in the batch, and is `incomplete`.
-- Only the first fault in a readings file is reported, though bytes that aren't UTF-8 come before any
-  other. Lines are counted as an editor shows them, and a row that spans several has its first's number.
+- Only the first fault in a readings file is reported, though bytes that aren't UTF-8 come before
+  any other. Lines are counted as an editor shows them. A row that spans several is known by its
+  first, but a broken quote by the line that it's on.
 - With `--csv`, a part's name is written unaltered, even if a spreadsheet would take it for a formula.

@@ -6,7 +6,10 @@ import decimal
 pub type Length = i128
 
 pub const micrometer: Length = 1_000_000
-pub const max_places = 8
+const max_places = 8
+
+// What `read` accepts, in words for a message.
+pub const number_form: Text = "a number up to 92 billion with at most {max_places} decimal places"
 
 // `last_place` is the length of a 1 in the last of the `max_places` decimal places.
 pub table Unit | last_place: Length {
@@ -19,6 +22,12 @@ pub fn read(text: Str, unit: Unit) -> Length? {
   if not text.bytes.all(byte => byte.is_digit() or byte == '.') { return none }
   count = try decimal.read(text, max_places)
   i128(count) * unit.last_place
+}
+
+// The same, after a + or a - if there is one.
+pub fn read_signed(text: Str, unit: Unit) -> Length? {
+  if text.strip_prefix("-") is some(digits) { return -(try read(digits, unit)) }
+  read(text.trim_prefix("+"), unit)
 }
 
 pub spec fn is_whole(length: Int) -> Bool { length % 1_000_000 == 0 }

@@ -10,6 +10,13 @@ test "anything but a plain number that fits is refused" {
   expect read(text, :mm) is none
 }
 
+test "a signed number has one sign at most, right before its digits" {
+  expect read_signed(each("1.5", "+1.5"), :mm) == 1_500 * micrometer
+  expect read_signed("-.00000001", :mm) == -10
+  text = each("", "+", "-", "--1", "++1", "+-1", "-+1", "- 1", " -1", "1-", "\u{2212}1", "-1e3")
+  expect read_signed(text, :mm) is none
+}
+
 test "limits are rounded inward on both sides of zero" {
   expect Limits { low: 1, high: 2_999_999 }.rounded_inward().show() == "0.001 to 0.002"
   expect Limits { low: -2_999_999, high: -1 }.rounded_inward().show() == "-0.002 to -0.001"

@@ -136,7 +136,5 @@ fn parse_deviation(text: Str, unit: Unit) -> Length {
 }
 
 fn parse_number(text: Str, unit: Unit) -> Length {
-  length.read(text.trim(), unit) else fail expected(
-    "a number up to 92 billion with at most {length.max_places} decimal places, not '{text.trim()}'"
-  )
+  length.read(text.trim(), unit) else fail expected("{length.number_form}, not '{text.trim()}'")
 }

@@ -1,0 +1,131 @@
+import ./drawing_file
+
+// `left` is the reference edge of X, and an ordinary feature on Y.
+const plate = """
+  hold ±0.01
+  axis X from left
+  left to hole 20 ±0.1
+  hole to bore 30 ±0.1
+  units inch
+  axis Y from base
+  base to left 1 ±0.1
+  base to hole 2 ±0.1
+  """
+
+const header = "part,axis,feature,measured_mm\n"
+
+fn parse_for_plate(contents: [u8]) -> List<Part> {
+  parse(contents, drawing_file.parse(plate) catch _ { panic("the plate is a valid drawing") })
+}
+
+// Each part's name, and then its positions: left, hole and bore on X, and base, left and hole on Y.
+fn summary(contents: [u8]) -> List<Text> {
+  parse_for_plate(contents).map(measured => {
+    positions = List.filled_by(6, at => measured.position(Place { axis: at / 3, feature: at % 3 }))
+    shown = positions.map(position => position.map(known => length.show(known)) else "?")
+    "{measured.name}: {shown.join(" ")}"
+  })
+}
+
+fn refusal(contents: [u8]) -> Text {
+  _ = parse_for_plate(contents) catch invalid { return "{invalid.line else 0}: {invalid.message}" }
+  "accepted"
+}
+
+test "rows come in any order, and are in millimeters whatever the drawing's unit" {
+  rows = "b,Y,hole,2\na,X,bore,+50.00000001\nb,X,hole,-.5\na,Y,left,25.\n"
+  expect summary(header + rows)
+    == ["b: 0.000 -0.500 ? 0.000 ? 2.000", "a: 0.000 ? 50.00000001 0.000 25.000 ?"]
+}
+
+test "columns come in any order, and others are ignored even if they repeat" {
+  contents = "note,measured_mm,,feature,note,axis,,part\n\"two\nlines\",20,x,hole,\t,X,,p"
+  expect summary(contents) == ["p: 0.000 20.000 ? 0.000 ? ?"]
+}
+
+test "quotes, either line ending, empty lines and a byte order mark are understood" {
+  lines = ["", `"part",axis,feature,measured_mm`, "", `"a ""b"", c",X,"hole","20"`, ""]
+  contents = each("", "\u{feff}") + lines[each(0, 1)..each(4, 5)].join(each("\n", "\r\n"))
+  expect summary(contents) == [`a "b", c: 0.000 20.000 ? 0.000 ? ?`]
+}
+
+test "parts' names are matched exactly" {
+  names: List<Text> = ["p1", "P1", "p1 ", " ", "1", "01", "é", "e\u{301}", "# 1"]
+  contents = header + names.map(name => "{name},X,hole,20\n").join("")
+  expect parse_for_plate(contents).map(measured => measured.name) == names
+}
+
+test "an empty reading, or one of a reference edge, still makes a part" {
+  row = each("hole,", `hole,""`, "left,", "left,0", "left,-0.000", "left,+.0")
+  expect summary("{header}p,X,{row}") == ["p: 0.000 ? ? 0.000 ? ?"]
+}
+
+test "a file with no parts is refused" {
+  expect refusal(each("", "\u{feff}", "\n\r\n", header, "{header}\n\n"))
+    == "0: the file has no parts"
+}
+
+test "a header has each of the four columns once" {
+  columns = ["part", "axis", "feature", "measured_mm"]
+  column = each(columns)
+  others = columns.filter(one => one != column).join(",")
+  expect refusal("\n{others}{each("", ", {column}", ",{column.upper_ascii()}")}\n")
+    == "2: the header lacks the column {column}"
+  expect refusal("{column},{header}") == "1: the header repeats the column {column}"
+}
+
+test "a row that's at fault is refused with its line" {
+  (row, message) = each(
+    ("p,X,hole", "the row has 3 fields, but the header has 4"),
+    ("p,X,hole,20,", "the row has 5 fields, but the header has 4"),
+    (each(" ", `""`), "the row has 1 field, but the header has 4"),
+    (`p,X,hole,"20`, "a quote isn't closed"),
+    (`p,X,"hole"s,20`, "there's text after a cell's closing quote"),
+    (`p",X,hole,20`, "an unquoted cell contains a quote"),
+    ("p\r,X,hole,20", "a CR isn't followed by an LF"),
+    (",,,", "the part has no name"),
+    ("p,x,hole,20", "the drawing has no axis 'x'"),
+    ("p,,hole,", "the drawing has no axis ''"),
+    ("p,X,Hole,20", "axis X has no feature 'Hole'"),
+    ("p,X, hole,20", "axis X has no feature ' hole'"),
+    ("p,Y,bore,", "axis Y has no feature 'bore'"),
+    ("p,X,left,0.00000001", "left is the reference edge of X, so its reading can only be 0"),
+    ("p,Y,base,-1", "base is the reference edge of Y, so its reading can only be 0"),
+  )
+  expect refusal("{header}q,X,hole,20\n\n{row}\nr,X,hole,20\n") == "4: {message}"
+}
+
+test "a part's name has no control character" {
+  char = each("\t", "\n", "\r", "\u{0}", "\u{1b}", "\u{7f}", "\u{85}", "\u{2028}", "\u{202e}")
+  expect refusal("{header}\"p{char}1\",X,hole,20") == "2: the part's name has a control character"
+}
+
+test "a bad number is refused, and never rounded" {
+  number = each(" ", " 20", "20 ", "20,5", "2e1", "20mm", "-", "NaN", "0.000000001", "99999999999")
+  expect refusal("{header}p,X,{each("hole", "left")},\"{number}\"")
+    == "2: expected a number up to 92 billion with at most 8 decimal places, not '{number}'"
+}
+
+test "a second row for a feature is refused with both lines, even if it's equal or empty" {
+  feature = each("hole", "left")
+  rows = "p,X,{feature},{each("0", "")}\np,Y,{feature},0\nq,X,{feature},0\n"
+  expect refusal("{header}{rows}p,X,{feature},{each("0", "")}")
+    == "5: line 2 already gives {feature} on X for part p"
+}
+
+test "lines inside a quoted cell are counted" {
+  expect refusal("note,{header}\"a\r\nb\",p,X,hole,1\n\"c\nd\",p,X,hole,1")
+    == "4: line 2 already gives hole on X for part p"
+}
+
+test "bytes that aren't UTF-8 are refused with their line" {
+  expect refusal(concat([header, "\np", [0xe9], ",X,hole,20\n"])) == "3: the line isn't UTF-8 text"
+}
+
+// Changes one byte of a valid file, or cuts the file off there.
+test "a damaged file is read or refused" (position: u16, new_byte: u8?) {
+  var contents = copy "{header}\"p, 1\",X,hole,-20.5\r\n\né,Y,base,0\n".bytes
+  index = Int(position) % contents.size
+  if new_byte is some(byte) { contents[index] = byte } else { contents.truncate(index) }
+  expect 1 <= (parse_for_plate(contents).size catch _ { 1 }) <= 2
+}
