@@ -51,6 +51,9 @@ pub data Limits { low: Length, high: Length }
 
 pub fn Limits.band(self) -> Length { @high - @low }
 
+pub fn Limits.contains(self, length: Length) -> Bool { @low <= length <= @high }
+
+// The same test for claims, whose arithmetic can't overflow.
 pub spec fn Limits.allows(self, length: Int) -> Bool { @low <= length <= @high }
 
 // If no whole micrometer is within the limits, the result's band is negative.
