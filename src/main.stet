@@ -1,28 +1,43 @@
-// The command: reads a drawing, converts every axis, and writes the tables.
+// The command: reads a drawing, converts every axis, and writes the tables, or else a verdict for
+// each part that was measured.
 import cli
 import io
 import system
 import ./conversion { Conversion }
 import ./drawing { Axis }
-import ./drawing_file
+import ./drawing_file { Invalid }
+import ./judgement
+import ./part { Part }
+import ./readings_file
 import ./report
+import ./verdict_report
 
 // Converts a drawing's chained dimensions into limits from one reference edge for each axis.
 data Options {
   drawing: cli.File?,  // the drawing to convert, or else standard input
   csv: Bool,           // write only the inspection table, as CSV
+  parts: cli.File?,    // judge the parts in this CSV file of readings, in place of the tables
 }
 
-Options is cli.Cli { drawing as "DRAWING" }
+Options is cli.Cli { drawing as "DRAWING", parts as "--parts READINGS" }
 
 type Failure = refused(problems: List<Text>) | bad_input(Text) | write_failed(Text)
 
 fn read_axes(file: cli.File?) -> List<Axis> {
   contents = io.reader_or_stdin(file?.path()).read_all() catch e { fail Failure.bad_input("{e}") }
-  drawing_file.parse(contents) catch invalid {
-    place = if invalid.line is some(line) { "line {line}: " } else { "" }
-    fail Failure.bad_input("{place}{invalid.message}")
+  drawing_file.parse(contents) catch invalid { fail Failure.bad_input(describe(invalid)) }
+}
+
+fn read_parts(file: cli.File, axes: [Axis]) -> List<Part> {
+  contents = io.reader(file.path()).read_all() catch e { fail Failure.bad_input("{e}") }
+  readings_file.parse(contents, axes) catch invalid {
+    fail Failure.bad_input("{file.text()}: {describe(invalid)}")
   }
+}
+
+fn describe(invalid: Invalid) -> Text {
+  place = if invalid.line is some(line) { "line {line}: " } else { "" }
+  "{place}{invalid.message}"
 }
 
 // A problem on one axis refuses them all, since a table with a gap in it could accept a bad part.
@@ -56,11 +71,12 @@ fn convert_all(axes: [Axis]) -> List<Conversion> {
   conversions
 }
 
-fn run(options: Options) {
+// Returns the exit code.
+fn run(options: Options) -> u8 {
   claim if fails :refused(_) | :bad_input(_) { io.printed() == [] }
 
   // What's printed covers every axis that was read.
-  claim if succeeds {
+  claim if succeeds and options.parts is none {
     any drawing_file.parse(_) returned axes {
       convert_all(axes) returns all
         and io.printed()
@@ -68,12 +84,23 @@ fn run(options: Options) {
     }
   }
 
-  conversions = convert_all(read_axes(options.drawing))
+  axes = read_axes(options.drawing)
+  conversions = convert_all(axes)
   for converted in conversions {
     for warning in report.warnings(converted) { io.print_error("chaindim: warning: {warning}") }
   }
 
-  output = if options.csv { report.csv_text(conversions) } else { report.text(conversions) }
+  readings = options.parts else {
+    print(if options.csv { report.csv_text(conversions) } else { report.text(conversions) })
+    return 0
+  }
+
+  judgements = read_parts(readings, axes).map(measured => judgement.judge(conversions, measured))
+  print(verdict_report.text(conversions, judgements))
+  if judgements.all(judged => judged.verdict.is_good) { 0 } else { 4 }
+}
+
+fn print(output: Str) {
   io.with_stdout(add => add(output)) catch e {
     fail Failure.write_failed("the output is incomplete: {e.text()}")
   }
@@ -86,12 +113,12 @@ fn report_error(exit_code: u8, message: Str) -> u8 {
 fn main() -> u8 {
   claim if convert_all failed :refused(_) { result == 1 and io.printed() == [] }
 
-  // Once the options are accepted, the exit code is 0 only if the tables were written.
-  claim if result == 0 { run returned _ or cli.read failed _ }
+  // Once the options are accepted, the exit code is 0 only if the output was written.
+  claim if result == 0 { run returned 0 or cli.read failed _ }
 
   options = cli.read<Options>("chaindim") catch e { return cli.report(e) }
   run(options) catch failure {
-    return match failure {
+    match failure {
       :refused(problems) => {
         for problem in problems { io.print_error(problem) }
         report_error(
@@ -103,6 +130,4 @@ fn main() -> u8 {
       :write_failed(message) => report_error(3, message)
     }
   }
-
-  0
 }

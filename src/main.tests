@@ -333,3 +333,181 @@ test "a reader that goes away ends the tool with 141" with scenarios {
     expect process.wait_for_exit(1m) == 141
   })
 }
+
+const shaft = """
+  hold ±0.02
+  hold ±0.005 for bore
+  axis X from left
+  left to hole 20 ±0.1
+  hole to bore 30 ±0.05
+
+  """
+
+const two_axes = """
+  # A plate with two holes and a shoulder.
+  hold ±0.02
+  hold ±0.005 for bore
+
+  axis X from left
+  left to hole       20 ±0.1
+  hole to bore       30 ±0.05
+  bore to shoulder   15 +0.2 0
+
+  axis Y from base
+  base to hole       11.9..12.1
+  base to bore       12 ±0.1
+  hole to bore       0 ±0.03
+
+  """
+
+const columns = "part,axis,feature,measured_mm\n"
+
+// Judges the readings, against the drawing as a file and as standard input.
+fn expect_judged(drawing: Str, readings: Str, expected: CommandResult, options: Str = "") {
+  files: [(Str, [u8])] = [("drawing.txt", drawing), ("readings.csv", readings)]
+  scenarios.run(main, autostart: false, files: files, () => {
+    expect run_command("--parts readings.csv {options} drawing.txt") == expected
+    expect run_command("{options} --parts readings.csv", input: drawing) == expected
+  })
+}
+
+test "--parts gives each part a verdict, with its reasons" with scenarios {
+  rows = "p1,X,hole,20\np1,X,bore,50\np2,X,hole,20.04\np2,X,bore,50.01\n"
+    + "p3,X,hole,20.09\np3,X,bore,50\np4,X,hole,20.01\n"
+  stdout = """
+    p1: pass
+    p2: usable
+      hole on X is 20.040, 0.008 above its limit of 20.032
+    p3: reject
+      line 5: hole to bore is 29.910, 0.040 below the drawing's 29.950
+      hole on X is 20.090, 0.058 above its limit of 20.032
+    p4: incomplete
+      bore on X has no reading
+
+    4 parts: 1 pass, 1 usable, 1 reject, 1 incomplete
+
+    """
+  expect_judged(shaft, columns + rows, CommandResult { exit_code: 4, stdout })
+}
+
+test "parts that are exactly on their limits are good, and exit with 0" with scenarios {
+  rows = "on limits,X,left,0\non limits,X,hole,20.032\non limits,X,bore,49.982\n"
+    + "on drawing,X,hole,19.9\non drawing,X,bore,+49.85\n"
+  stdout = """
+    on limits: pass
+    on drawing: usable
+      hole on X is 19.900, 0.067 below its limit of 19.967
+      bore on X is 49.850, 0.132 below its limit of 49.982
+
+    2 parts: 1 pass, 1 usable, 0 reject, 0 incomplete
+
+    """
+  expect_judged(shaft, columns + rows, CommandResult { stdout })
+}
+
+test "an inch drawing's own limits are used unrounded" with scenarios {
+  drawing = "units inch\nhold ±0.0001\naxis Z from face\n"
+    + "face to step 1 ±0.0005\nnose to face 0.5 ±0.001\n"
+  rows = "a,Z,step,25.4127\na,Z,nose,-12.7\nb,Z,step,25.41270001\nb,Z,nose,-12.7254\n"
+    + "c,Z,step,25.412\nc,Z,nose,-12.725\n"
+  stdout = """
+    a: usable
+      step on Z is 25.4127, 0.0007 above its limit of 25.412
+    b: reject
+      line 4: face to step is 25.41270001, 0.00000001 above the drawing's 25.4127
+      step on Z is 25.41270001, 0.00070001 above its limit of 25.412
+      nose on Z is -12.7254, 0.0004 below its limit of -12.725
+    c: pass
+
+    3 parts: 1 pass, 1 usable, 1 reject, 0 incomplete
+
+    """
+  expect_judged(drawing, columns + rows, CommandResult { exit_code: 4, stdout })
+}
+
+test "a part's features are listed in the tables' order, and not its rows'" with scenarios {
+  rows = "s1,Y,bore,12.11\ns1,Y,hole,12.1\ns1,X,shoulder,65.3\ns1,X,bore,\ns1,X,hole,19.95\n"
+  stdout = """
+    s1: reject
+      line 12: base to bore is 12.110, 0.010 above the drawing's 12.100
+      hole on X is 19.950, 0.017 below its limit of 19.967
+      bore on X has no reading
+      shoulder on X is 65.300, 0.118 above its limit of 65.182
+      hole on Y is 12.100, 0.078 above its limit of 12.022
+      bore on Y is 12.110, 0.103 above its limit of 12.007
+
+    1 part: 0 pass, 0 usable, 1 reject, 0 incomplete
+
+    """
+  expect_judged(two_axes, columns + rows, CommandResult { exit_code: 4, stdout })
+}
+
+test "the largest readings are judged exactly" with scenarios {
+  stdout = """
+    p: reject
+      line 4: left to hole is 92000000000.000, 91999999979.900 above the drawing's 20.100
+      line 5: hole to bore is -184000000000.000, 184000000029.950 below the drawing's 29.950
+      hole on X is 92000000000.000, 91999999979.968 above its limit of 20.032
+      bore on X is -92000000000.000, 92000000049.982 below its limit of 49.982
+
+    1 part: 0 pass, 0 usable, 1 reject, 0 incomplete
+
+    """
+  rows = "p,X,hole,92000000000\np,X,bore,-92000000000"
+  expect_judged(shaft, columns + rows, CommandResult { exit_code: 4, stdout })
+}
+
+test "a fault in the readings names the file, and no part is judged" with scenarios {
+  (rows, message) = each(
+    ("", "the file has no parts"),
+    (
+      "p1,X,hole,20.2\np1,X,bore,50\np1,X,hole,20\n",
+      "line 4: line 2 already gives hole on X for part p1",
+    ),
+    (
+      "p1,X,hole,20\np1,X,bore,50\np2,X,hole,20\np2,X,left,0.004\np2,X,bore,50\n",
+      "line 5: left is the reference edge of X, so its reading can only be 0",
+    ),
+  )
+  stderr = "chaindim: readings.csv: {message}\n"
+  expect_judged(shaft, columns + rows, CommandResult { exit_code: 2, stderr }, each("", "--csv"))
+}
+
+test "readings that can't be read exit with 2" with scenarios {
+  with_tool(() => {
+    expect run_command("--parts x plate")
+      == CommandResult { exit_code: 2, stderr: "chaindim: \"x\": no such file or folder\n" }
+  })
+}
+
+test "a drawing is refused as it is without --parts, whatever the readings" with scenarios {
+  (input, exit_code, reason) = each(
+    ("hold ±0.03\naxis X from left\nleft to hole 20 ±0.1\nhole to bore 30 ±0.05\n", 1, "tighter"),
+    (shaft + "axis Z", 2, "line 6"),
+  )
+  with_tool(() => {
+    scenarios.write_file("good", columns + "p1,X,hole,20\np1,X,bore,50\n")
+    outcome = run_command("--parts {each("good", "plate", "missing")}", input: input)
+    expect outcome == run_command("", input: input)
+    expect outcome.exit_code == exit_code and outcome.stdout == ""
+    expect outcome.stderr.contains(reason)
+  })
+}
+
+test "a drawing's warnings are still given" with scenarios {
+  stderr = "chaindim: warning: line 6: left to hole is nominally 20.010 mm, "
+    + "but other dimensions make it 20.000 mm\n"
+  stdout = "p: incomplete\n  bore on X has no reading\n\n"
+    + "1 part: 0 pass, 0 usable, 0 reject, 1 incomplete\n"
+  expected = CommandResult { exit_code: 4, stdout, stderr }
+  expect_judged(shaft + "left to hole 20.01 ±1", columns + "p,X,hole,20", expected)
+}
+
+test "a reader of verdicts that goes away ends the tool with 141, and not 4" with scenarios {
+  with_tool(() => {
+    scenarios.write_file("readings", columns + "p,X,a,99")
+    process = start_command("--parts readings plate")
+    process.close_output()
+    expect process.wait_for_exit(1m) == 141
+  })
+}

@@ -26,6 +26,20 @@ expect_text out '50.000  49.950  50.050'
 expect_exit 3 sh -c '"$PROGRAM" in > /dev/full'
 expect_text err 'the output is incomplete'
 
+printf 'part,axis,feature,measured_mm\np,X,a,21\n' > readings
+expect_exit 4 "$PROGRAM" --parts readings in
+expect_text out 'p: reject'
+
+expect_exit 4 sh -c 'cat readings | "$PROGRAM" --parts /dev/stdin in'
+expect_text out 'p: reject'
+
+expect_exit 3 sh -c '"$PROGRAM" --parts readings in > /dev/full'
+expect_text err 'the output is incomplete'
+
+mkdir batch
+expect_exit 2 "$PROGRAM" --parts batch in
+expect_text err batch
+
 echo 'left to b 51 ±0.1' >> in
 expect_exit 1 "$PROGRAM" in
 expect_text err 'these dimensions conflict'

@@ -1,0 +1,45 @@
+// Lays out the verdicts on a batch of parts.
+import ./conversion { Conversion }
+import ./judgement { Broken, Flagged, Judgement, Verdict }
+import ./length { Length, Limits, show }
+
+pub fn text(conversions: [Conversion], judgements: [Judgement]) -> Text {
+  var lines = ""
+  for judged in judgements {
+    lines.add("{judged.name}: {judged.verdict.name}\n")
+    for broken in judged.broken { lines.add("  {describe_broken(conversions, broken)}\n") }
+    for flagged in judged.flagged { lines.add("  {describe_flagged(conversions, flagged)}\n") }
+  }
+
+  lines.add("\n{totals(judgements)}\n")
+  lines
+}
+
+fn describe_broken(conversions: [Conversion], broken: Broken) -> Text {
+  dimension = broken.dimension
+  "line {dimension.line}: {conversions[broken.axis].axis.label(dimension)} is "
+    + describe_excess(broken.size, dimension.limits, "the drawing's")
+}
+
+fn describe_flagged(conversions: [Conversion], flagged: Flagged) -> Text {
+  converted = conversions[flagged.place.axis]
+  name = "{converted.axis.features[flagged.place.feature].name} on {converted.axis.name}"
+  position = flagged.position else return "{name} has no reading"
+  "{name} is {describe_excess(position, converted.limits[flagged.place.feature], "its limit of")}"
+}
+
+// Gives a length that's outside its limits, and how far it is beyond the nearer one.
+fn describe_excess(measured: Length, limits: Limits, whose: Str) -> Text {
+  (side, limit) = if measured < limits.low { ("below", limits.low) } else { ("above", limits.high) }
+  "{show(measured)}, {show((measured - limit).abs())} {side} {whose} {show(limit)}"
+}
+
+fn totals(judgements: [Judgement]) -> Text {
+  counts = Verdict.all.map(verdict => {
+    "{judgements.count(judged => judged.verdict == verdict)} {verdict.name}"
+  })
+
+  // with_noun would put a comma in 1000, and commas separate the counts.
+  noun = if judgements.size == 1 { "part" } else { "parts" }
+  "{judgements.size} {noun}: {counts.join(", ")}"
+}
