@@ -15,7 +15,7 @@ import ./verdict_report
 // Converts a drawing's chained dimensions into limits from one reference edge for each axis.
 data Options {
   drawing: cli.File?,  // the drawing to convert, or else standard input
-  csv: Bool,           // write only the inspection table, as CSV
+  csv: Bool,           // write only the inspection table, or the verdicts, as CSV
   parts: cli.File?,    // judge the parts in this CSV file of readings, in place of the tables
 }
 
@@ -96,7 +96,14 @@ fn run(options: Options) -> u8 {
   }
 
   judgements = read_parts(readings, axes).map(measured => judgement.judge(conversions, measured))
-  print(verdict_report.text(conversions, judgements))
+  print(
+    if options.csv {
+      verdict_report.csv_text(judgements)
+    } else {
+      verdict_report.text(conversions, judgements)
+    }
+  )
+
   if judgements.all(judged => judged.verdict.is_good) { 0 } else { 4 }
 }
 

@@ -442,6 +442,37 @@ test "a part's features are listed in the tables' order, and not its rows'" with
   expect_judged(two_axes, columns + rows, CommandResult { exit_code: 4, stdout })
 }
 
+test "--parts with --csv writes a row for each part" with scenarios {
+  lot = `"lot 7, no. 2"`
+  lines: List<Text> = [
+    "\u{feff}measured_mm,feature,probe,axis,part",
+    "20.2,hole,T1,X,{lot}",
+    "20,hole,T1,X,10",
+    "50,bore,T2,X,10",
+    "65.1,shoulder,T1,X,10",
+    "",
+    "50,bore,T2,X,{lot}",
+    "65.1,shoulder,T1,X,{lot}",
+    "12.05,hole,T1,Y,{lot}",
+    "12,bore,T2,Y,{lot}",
+    "12.06,hole,T1,Y,9",
+    "12.06,bore,T2,Y,9",
+    "20,hole,T1,X,9",
+    "50,bore,T2,X,9",
+    `"65.1","shoulder",T1,X,9`,
+    "",
+  ]
+  stdout = "part,verdict,broken_lines\r\n{lot},reject,6 7 13\r\n10,incomplete,\r\n9,usable,\r\n"
+  expect_judged(two_axes, lines.join("\r\n"), CommandResult { exit_code: 4, stdout }, "--csv")
+}
+
+test "the CSV gives a part's name as it was written" with scenarios {
+  name = each(`"6"" shaft"`, "=1+1", "007", " вал ")
+  rows = "{name},X,hole,20\n{name},X,bore,50"
+  stdout = "part,verdict,broken_lines\r\n{name},pass,\r\n"
+  expect_judged(shaft, columns + rows, CommandResult { stdout }, "--csv")
+}
+
 test "the largest readings are judged exactly" with scenarios {
   stdout = """
     p: reject

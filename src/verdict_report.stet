@@ -1,4 +1,5 @@
-// Lays out the verdicts on a batch of parts.
+// Lays out the verdicts on a batch of parts, as a report for people or as CSV.
+import csv
 import ./conversion { Conversion }
 import ./judgement { Broken, Flagged, Judgement, Verdict }
 import ./length { Length, Limits, show }
@@ -42,4 +43,15 @@ fn totals(judgements: [Judgement]) -> Text {
   // with_noun would put a comma in 1000, and commas separate the counts.
   noun = if judgements.size == 1 { "part" } else { "parts" }
   "{judgements.size} {noun}: {counts.join(", ")}"
+}
+
+pub fn csv_text(judgements: [Judgement]) -> Text {
+  var writer = csv.Writer.for_programs(',')
+  writer.write_row(["part", "verdict", "broken_lines"])
+  for judged in judgements {
+    broken_lines = judged.broken.map(broken => "{broken.dimension.line}").join(" ")
+    writer.write_row([judged.name, judged.verdict.name, broken_lines])
+  }
+
+  writer.take_text()
 }
