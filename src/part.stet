@@ -12,6 +12,14 @@ pub data Part { name: Text, readings: Map<Place, Reading> = Map() }
 
 // How far the feature is from its reference edge, if that's known.
 pub fn Part.position(self, place: Place) -> Length? {
+  claim if place.feature == reference {
+    result == 0
+  } else if @readings.has(place) {
+    result == @readings[place].position
+  } else {
+    result is none
+  }
+
   if place.feature == reference { return 0 }
   reading = try @readings.get(place)
   reading.position
