@@ -47,7 +47,15 @@ spec fn is_within(measured: Part, place: Place, limits: Limits) -> Bool {
   measured.position(place) is some(position) and limits.allows(position)
 }
 
-pub fn judge(conversions: [Conversion], measured: Part) -> Judgement {
+pub fn judge_all(conversions: [Conversion], parts: [Part]) -> List<Judgement> {
+  // Each part gets the one verdict that it would get alone.
+  claim result.size == parts.size
+  claim every at, measured in parts { result[at] == judge(conversions, measured) }
+
+  parts.map(measured => judge(conversions, measured))
+}
+
+fn judge(conversions: [Conversion], measured: Part) -> Judgement {
   claim result.name == measured.name
 
   // No bad part is let through, and no good part is turned away.

@@ -84,6 +84,25 @@ fn run(options: Options) -> u8 {
     }
   }
 
+  claim if succeeds and options.parts is none { result == 0 }
+
+  // With --parts, it covers every part that was read, against those same axes.
+  claim if succeeds and options.parts is not none {
+    any drawing_file.parse(_) returned axes {
+      any readings_file.parse(_, given) returned parts {
+        given == axes
+          and convert_all(axes) returns all
+          and io.printed()
+            == (if options.csv {
+              verdict_report.csv_text(judgement.judge_all(all, parts)).bytes
+            } else {
+              verdict_report.text(all, judgement.judge_all(all, parts)).bytes
+            })
+          and result == if every one in parts { judgement.is_good_part(all, one) } { 0 } else { 4 }
+      }
+    }
+  }
+
   axes = read_axes(options.drawing)
   conversions = convert_all(axes)
   for converted in conversions {
@@ -95,7 +114,7 @@ fn run(options: Options) -> u8 {
     return 0
   }
 
-  judgements = read_parts(readings, axes).map(measured => judgement.judge(conversions, measured))
+  judgements = judgement.judge_all(conversions, read_parts(readings, axes))
   print(
     if options.csv {
       verdict_report.csv_text(judgements)

@@ -14,8 +14,23 @@ type Row { part: Str, axis: Str, feature: Str, measured: Str }
 // For each axis's name, the places of its features by their names.
 type Places = Map<Text, Map<Text, Place>>
 
+spec fn are_filed_by_name(parts: Map<Text, Part>) -> Bool {
+  every name, measured in parts { measured.name == name }
+}
+
+spec fn reading_in(parts: Map<Text, Part>, name: Str, place: Place) -> Reading? {
+  measured = try parts.get(name)
+  measured.readings.get(place)
+}
+
 // Returns the parts in order of first appearance.
 pub fn parse(contents: [u8], axes: [Axis]) -> List<Part> {
+  claim if succeeds {
+    result.size > 0 and every at, one in result {
+      every earlier in 0..at { result[earlier].name != one.name }
+    }
+  }
+
   var reader = csv.reader(as_text(contents), ',')
   parts = read_parts(edit reader, places_of(axes)) catch failure {
     fail match failure {
@@ -51,6 +66,8 @@ fn places_of(axes: [Axis]) -> Places {
 }
 
 fn read_parts(edit reader: csv.Reader, places: Places) -> Map<Text, Part> {
+  claim if succeeds { are_filed_by_name(result) }
+
   var parts = Map<Text, Part>()
   if not reader.next() { return parts }
   header = Header.read(reader.row)
@@ -97,6 +114,25 @@ fn Header.pick(self, cells: [Text]) -> Row {
 }
 
 fn add_row(edit parts: Map<Text, Part>, line: Int, row: Row, places: Places) {
+  claim if are_filed_by_name(old parts) { are_filed_by_name(parts) }
+
+  // The row's own part gets its reading, which replaces none.
+  claim if succeeds {
+    row.place(places) returns place
+      and parse_position(row.measured) returns position
+      and reading_in(old parts, row.part, place) is none
+      and reading_in(parts, row.part, place) == Reading { line, position }
+      and every other: Place {
+        other == place
+          or reading_in(parts, row.part, other) == reading_in(old parts, row.part, other)
+      }
+  }
+
+  // No other part is added, lost or changed.
+  claim every name: Text {
+    name == row.part or identical(parts.get(name), (old parts).get(name))
+  }
+
   check_part_name(row.part)
   place = row.place(places)
   position = parse_position(row.measured)
