@@ -1,14 +1,19 @@
 # Notes
 
 ## Open questions about the spec
-None.
+- What nominal should a feature have if every chain to it runs through a `min` or a `max`, as with
+  `left to bore 49.9 min` and `left to bore 50.1 max`? Those play no part in nominal positions, but
+  safe limits exist, so rule 5 forbids refusing the drawing. For now it's converted, and the feature
+  has no nominal: the report says `none`, and the CSV's `nominal_mm` is empty. Can the inspection
+  system take an empty one?
 
 ## Rules that must always hold
 1. A part that's within all the new limits meets every dimension of the drawing.
 2. Every limit is a whole micrometer, and rounding never lets in a size that the drawing rules out.
 3. No feature is given a narrower band than the shop can hold.
 4. A feature with no chain to the reference edge, a conflicting loop, or work that's too tight is
-   reported, and then no limits are written.
+   reported, and then no limits are written. A feature needs a chain that limits it from below, and
+   one that limits it from above.
 5. A drawing that can be read is refused only if no limits could keep the rules above.
 6. No tolerance is wasted: no limit could be a micrometer wider without breaking a dimension.
 7. Every limit that's tighter than the drawing is shown, with its cause.
@@ -19,6 +24,7 @@ None.
     dimension of the drawing.
 11. `pass` uses the very limits that the inspection tables give.
 12. Every part in the readings gets one verdict, which depends only on its own rows.
+13. A `min` never limits its size from above, and a `max` never limits it from below.
 
 ## Other rules
 - Each feature gets what the shop can hold, and the rest of a tolerance is shared equally.
@@ -50,8 +56,15 @@ None.
 - A hold's band is rounded up to a whole micrometer before it's used.
 - When micrometers don't divide evenly, the features that are named first get the odd ones.
 - A band with room to move is put halfway between its lowest and highest places, rounding down.
-- A nominal position is the sum along the shortest chain, and is shown unrounded. A dimension with
-  two limits counts as their middle. The nominal can be outside the new limits.
+- A nominal position is the sum along the shortest chain that has no `min` or `max`, and is shown
+  unrounded. A dimension with two limits counts as their middle. The nominal can be outside the new
+  limits.
+- A `min` or a `max` has no nominal size, so it never gets the warning about those. A loop of other
+  dimensions gets it even if its features have no nominal position.
+- A `max` doesn't stop at zero. So `a to b 0.5 max` accepts `b` anywhere before `a`.
+- A feature that could be any distance up or down the axis, as with only `left to bore 45 min`, is
+  refused with exit code 1, since its band has no middle. Each side that's open is reported.
+- For a `min` or a `max`, Unused is the distance from its limit to the nearest accepted size.
 - A limit is "tighter" if it's inside the range that the feature has on parts that meet the drawing.
 - Every feature with no chain, and every dimension that's too tight by itself, is reported in one
   run. A loop that runs through the last line of a reported one may only show up once that's mended.
