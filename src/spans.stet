@@ -4,17 +4,22 @@
 import ./length { Length, Limits }
 
 // The position of `to`, minus that of `from`, has to be at least `least` and at most `most`.
-pub data Span { from: Size, to: Size, least: Length, most: Length }
+// Where one of those is none, that side is open.
+pub data Span { from: Size, to: Size, least: Length?, most: Length? }
 
 pub fn Span.holds(self, positions: [Length]) -> Bool {
-  @least <= positions[@to] - positions[@from] <= @most
+  distance = positions[@to] - positions[@from]
+  (if @least is some(least) { least <= distance } else { true })
+    and (if @most is some(most) { distance <= most } else { true })
 }
 
 // The same test for claims, whose arithmetic can't overflow.
 pub spec fn Span.allows(self, positions: [Length]) -> Bool {
-  @from < positions.size
-    and @to < positions.size
-    and @least <= positions[@to] - positions[@from] <= @most
+  @from < positions.size and @to < positions.size and @covers(positions[@to] - positions[@from])
+}
+
+pub spec fn Span.covers(self, distance: Int) -> Bool {
+  (if @least is some(least) { least <= distance }) and (if @most is some(most) { distance <= most })
 }
 
 // The same span on an axis that points the other way.
@@ -52,13 +57,13 @@ pub fn settle(spans: [Span], take positions: List<Length>) -> Outcome {
 }
 
 // Returns how low and how high each of `count` positions can be, when the first is at 0. The spans
-// have to join them all, with no contradiction.
+// have to limit them all on both sides, with no contradiction.
 pub fn extremes(spans: [Span], count: Size) -> List<Limits> {
   require count > 0
   claim result.size == count and result[0].low == 0 and result[0].high == 0
   claim every span in spans {
-    span.least <= result[span.to].low - result[span.from].low <= span.most
-      and span.least <= result[span.to].high - result[span.from].high <= span.most
+    span.covers(result[span.to].low - result[span.from].low)
+      and span.covers(result[span.to].high - result[span.from].high)
   }
 
   highs = highest(spans, count)
@@ -71,7 +76,7 @@ fn highest(spans: [Span], count: Size) -> List<Length> {
   claim result.size == count and result[0] == 0
   claim every span in spans { span.holds(result) }
 
-  beyond_any_chain = spans.sum(span => span.least.abs() + span.most.abs())
+  beyond_any_chain = spans.sum(span => (span.least else 0).abs() + (span.most else 0).abs())
   var start = List.filled(count, beyond_any_chain)
   start[0] = 0
   :settled(positions) = settle(spans, start) else panic("the spans have no contradiction")
@@ -86,9 +91,9 @@ fn Move.end(self, spans: [Span]) -> Size {
   if @is_forward { spans[@span].to } else { spans[@span].from }
 }
 
-// How far up the axis the move may go.
-fn Move.reach(self, spans: [Span]) -> Length {
-  if @is_forward { spans[@span].most } else { -spans[@span].least }
+// How far up the axis the move may go, or none if it may go any distance.
+fn Move.reach(self, spans: [Span]) -> Length? {
+  if @is_forward { spans[@span].most } else { -(try spans[@span].least) }
 }
 
 // Whether the moves make a loop that ends below where it began, however far up each of them goes.
@@ -111,7 +116,8 @@ fn cannot_close(spans: [Span], moves: [Move]) -> Bool {
 
     if move.start(spans) != at { return false }
     at = move.end(spans)
-    furthest += move.reach(spans)
+    reach = move.reach(spans) else return false
+    furthest += reach
   }
 
   at == first and furthest < 0
@@ -140,7 +146,8 @@ fn lower(spans: [Span], edit positions: [Length]) -> List<Move>? {
     if progress[at].is_stale { continue }
     for index in 0..progress[at].moves.size {
       move = progress[at].moves[index]
-      (next, furthest) = (move.end(spans), positions[at] + move.reach(spans))
+      reach = move.reach(spans) else continue
+      (next, furthest) = (move.end(spans), positions[at] + reach)
       if positions[next] <= furthest { continue }
 
       positions[next] = furthest

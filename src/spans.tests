@@ -4,7 +4,8 @@ import tasks
 type Point = Int where 0 <= it < 4
 type Offset = Int where -4 <= it <= 4
 type Width = Int where -1 <= it <= 6
-data Drawn { from: Point, to: Point, least: Offset, width: Width }
+type Sides = both | only_least | only_most
+data Drawn { from: Point, to: Point, least: Offset, width: Width, sides: Sides }
 
 test "positions are lowered no further than they have to be" {
   spans = [Span { from: 1, to: 2, least: 1, most: 2 }, Span { from: 0, to: 1, least: 5, most: 7 }]
@@ -13,12 +14,16 @@ test "positions are lowered no further than they have to be" {
 
 test "the answer is either positions that fit, or a loop that can't close" (drawn: List<Drawn>) {
   spans = drawn.map(each => {
-    Span { from: each.from, to: each.to, least: each.least, most: each.least + each.width }
+    least: Length? = if each.sides == :only_most { none } else { i128(each.least) }
+    most: Length? = if each.sides == :only_least { none } else { i128(each.least + each.width) }
+    Span { from: each.from, to: each.to, least, most }
   })
 
   match settle(spans, [0, 0, 0, 0]) {
     :settled(positions) => for span in spans {
-      expect span.least <= positions[span.to] - positions[span.from] <= span.most
+      distance = positions[span.to] - positions[span.from]
+      if span.least is some(least) { expect least <= distance }
+      if span.most is some(most) { expect distance <= most }
     }
     :contradiction(moves) => {
       var at = moves[0].start(spans), furthest: Length = 0
@@ -26,7 +31,8 @@ test "the answer is either positions that fit, or a loop that can't close" (draw
         span = spans[move.span]
         expect at == if move.is_forward { span.from } else { span.to }
         at = if move.is_forward { span.to } else { span.from }
-        furthest += if move.is_forward { span.most } else { -span.least }
+        limit = (if move.is_forward { span.most } else { span.least }) else panic("it's open")
+        furthest += if move.is_forward { limit } else { -limit }
       }
 
       expect at == moves[0].start(spans) and furthest < 0
@@ -41,6 +47,21 @@ test "the extremes take every chain into account" {
     Span { from: 2, to: 0, least: 0, most: 2 },
   ]
   expect extremes(spans, 3).map(limits => (limits.low, limits.high)) == [(0, 0), (6, 7), (-2, -1)]
+}
+
+test "a span that's open on one side limits just the other" {
+  spans = [
+    Span { from: 0, to: 1, least: 5, most: none },
+    Span { from: 1, to: 2, least: 3, most: none },
+    Span { from: 0, to: 2, least: none, most: 20 },
+  ]
+  expect extremes(spans, 3).map(limits => (limits.low, limits.high)) == [(0, 0), (5, 17), (8, 20)]
+
+  // This loop goes up the axis along an open side, so it can always close.
+  expect not cannot_close(spans, [
+    Move { span: 0, is_forward: true },
+    Move { span: 0, is_forward: false },
+  ])
 }
 
 test "only a loop that ends below where it began passes for a contradiction" {
