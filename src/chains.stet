@@ -44,7 +44,8 @@ pub fn follow(axis: Axis) -> List<Chain?> {
 
       next = dimension.other_end(feature)
       if chains[next] is not none { continue }
-      step = if next == dimension.to { dimension.nominal } else { -dimension.nominal }
+      size = dimension.nominal else continue
+      step = if next == dimension.to { size } else { -size }
       longer = Chain { nominal: chain.nominal + step, depth: chain.depth + 1 }
       chains[next] = longer
       waiting.push_back((next, longer))
@@ -117,12 +118,12 @@ proof fn none_is_missed(axis: Axis, chains: [Chain?], feature: Size, steps: Int)
 }
 
 // A dimension whose nominal size differs from the distance that the chains give its features.
-pub data Mismatch { dimension: Dimension, by_chains: Length }
+pub data Mismatch { dimension: Dimension, nominal: Length, by_chains: Length }
 
 pub fn mismatches(axis: Axis, nominals: [Length]) -> List<Mismatch> {
-  axis.dimensions
-    .map(dimension => {
-      Mismatch { dimension, by_chains: nominals[dimension.to] - nominals[dimension.from] }
-    })
-    .filter(mismatch => mismatch.by_chains != mismatch.dimension.nominal)
+  axis.dimensions.filter_map(dimension => {
+    nominal = try dimension.nominal
+    by_chains = nominals[dimension.to] - nominals[dimension.from]
+    if by_chains == nominal { none } else { Mismatch { dimension, nominal, by_chains } }
+  })
 }

@@ -38,7 +38,8 @@ fn shortest_sums(dimensions: [Dimension]) -> List<Set<Length>> {
   for _ in 0..6 {
     known = copy sums
     for one in dimensions {
-      for (from, to, step) in [(one.from, one.to, one.nominal), (one.to, one.from, -one.nominal)] {
+      size = one.nominal else continue
+      for (from, to, step) in [(one.from, one.to, size), (one.to, one.from, -size)] {
         if known[to].is_empty() { sums[to].extend(known[from].map(sum => sum + step)) }
       }
     }
@@ -50,7 +51,7 @@ fn shortest_sums(dimensions: [Dimension]) -> List<Set<Length>> {
 test "every nominal position is the sum along a shortest chain" (drawn: List<(Place, Place, u8)>) {
   var dimensions = List<Dimension>()
   for line, (from, to, size) in drawn {
-    limits = length.Limits { low: 0, high: 255 }
+    limits = length.Bounds { low: 0, high: 255 }
     if from != to {
       dimensions.push(Dimension { line, from, to, nominal: i128(size), limits })
     }
@@ -61,4 +62,12 @@ test "every nominal position is the sum along a shortest chain" (drawn: List<(Pl
   for at, sums in shortest_sums(dimensions) {
     expect if found[at] is some(chain) { sums.has(chain.nominal) } else { sums.is_empty() }
   }
+}
+
+test "a min or a max plays no part in nominal positions, and never disagrees with them" {
+  lines: List<Str> = ["edge to b 45 min", "edge to a 20 ±1", "a to b 30 ±1", "edge to a 22 max"]
+  expect shown_nominals(lines) == ["0.000", "50.000", "20.000"]
+
+  axis = axis_of(lines)
+  expect mismatches(axis, follow(axis).filter_map(chain => chain?.nominal)).is_empty()
 }

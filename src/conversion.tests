@@ -29,7 +29,7 @@ fn check_against_model(drawn: [Drawn], holds: [Hold]) {
 
   expect not model.accepts_a_bad_part(drawn, conversion.limits)
   for at in 1..count {
-    for side in tightening.Side.all {
+    for side in length.Side.all {
       expect model.accepts_a_bad_part(drawn, loosened(conversion.limits, at, side))
     }
   }
@@ -38,7 +38,7 @@ fn check_against_model(drawn: [Drawn], holds: [Hold]) {
 }
 
 // Moves one limit outward by a micrometer.
-fn loosened(take limits: List<Limits>, at: Int, side: tightening.Side) -> List<Limits> {
+fn loosened(take limits: List<Limits>, at: Int, side: length.Side) -> List<Limits> {
   if side == :low { limits[at].low -= 10 * tenth } else { limits[at].high += 10 * tenth }
   limits
 }
@@ -54,7 +54,7 @@ fn check_explanations(drawn: [Drawn], conversion: Conversion) {
     }
 
     expect tighter.by_drawing == by_drawing
-    amounts: List<(tightening.Side, Length)> = [
+    amounts: List<(length.Side, Length)> = [
       (:low, limits.low - by_drawing.low),
       (:high, by_drawing.high - limits.high),
     ]

@@ -1,5 +1,5 @@
 // What a drawing says, and what it means for a part to meet it.
-import ./length { Length, Limits }
+import ./length { Bounds, Length }
 import ./spans { Span }
 
 // Every axis lists its reference edge as its first feature.
@@ -11,7 +11,8 @@ pub data Feature {
 }
 
 // Feature `to` lies further along the axis than feature `from`, by a distance within `limits`.
-pub data Dimension { line: Int, from: Size, to: Size, nominal: Length, limits: Limits }
+// A `min` or a `max` has only one of those, and no nominal size.
+pub data Dimension { line: Int, from: Size, to: Size, nominal: Length?, limits: Bounds }
   where from != to
 
 pub data Axis { name: Text, features: List<Feature>, dimensions: List<Dimension> }

@@ -1,5 +1,5 @@
 import unicode
-import ./length { Limits, micrometer }
+import ./length { Bounds, micrometer }
 
 test "each axis has its own features, with the reference edge first" {
   axes = parse("""
@@ -13,7 +13,7 @@ test "each axis has its own features, with the reference edge first" {
   expect axes.map(axis => axis.features.map(feature => feature.name))
     == [["left", "hole"], ["base", "hole"]]
 
-  limits = Limits { low: 19_900 * micrometer, high: 20_100 * micrometer }
+  limits = Bounds { low: 19_900 * micrometer, high: 20_100 * micrometer }
   expect axes[0].dimensions
     == [Dimension { line: 3, from: 1, to: 0, nominal: 20_000 * micrometer, limits }]
   expect axes[1].dimensions[0].nominal == 25_400 * micrometer
@@ -297,11 +297,13 @@ type Written =
   | uneven(size: Number, above: Number, below: Number)
   | oversize(size: Number, least: Number, most: Number)
   | two_limits(Number, Number)
+  | at_least(Number)
+  | at_most(Number)
 
 type Line = units(Unit) | axis(edge: Name) | dimension(Name, Name, Written) | comment | blank
 
 // A dimension as its line, its features' names, its nominal size, and its low and high limits.
-type Said = (Int, Text, Text, Length, Length, Length)
+type Said = (Int, Text, Text, Length?, Length?, Length?)
 
 data SaidAxis { name: Text, edge: Text, dimensions: List<Said> = [] }
 
@@ -317,7 +319,7 @@ fn Number.picometers(self, unit: Unit) -> Length {
 }
 
 // Returns the text, the nominal size, and the low and high limits.
-fn Written.meaning(self, unit: Unit) -> (Text, Length, Length, Length) {
+fn Written.meaning(self, unit: Unit) -> (Text, Length?, Length?, Length?) {
   match self {
     :even(size, error) => {
       (nominal, either_way) = (size.picometers(unit), error.picometers(unit))
@@ -338,6 +340,8 @@ fn Written.meaning(self, unit: Unit) -> (Text, Length, Length, Length) {
       (low, high) = (ends[0].picometers(unit), ends[1].picometers(unit))
       ("{ends[0].text()}..{ends[1].text()}", (low + high) / 2, low, high)
     }
+    :at_least(size) => ("{size.text()} min", none, size.picometers(unit), none)
+    :at_most(size) => ("{size.text()} max", none, none, size.picometers(unit))
   }
 }
 

@@ -56,15 +56,56 @@ pub fn Limits.contains(self, length: Length) -> Bool { @low <= length <= @high }
 // The same test for claims, whose arithmetic can't overflow.
 pub spec fn Limits.allows(self, length: Int) -> Bool { @low <= length <= @high }
 
-// If no whole micrometer is within the limits, the result's band is negative.
-pub fn Limits.rounded_inward(self) -> Limits {
-  claim is_whole(result.low) and is_whole(result.high)
-  claim @low <= result.low and result.high <= @high
+pub fn Limits.bounds(self) -> Bounds { Bounds { low: @low, high: @high } }
+
+pub type Side = low | high
+
+// Limits that may be open on a side, as those of a `min` or a `max` are.
+pub data Bounds { low: Length?, high: Length? }
+
+pub fn Bounds.at(self, side: Side) -> Length? {
+  match side {
+    :low => @low
+    :high => @high
+  }
+}
+
+pub fn Bounds.band(self) -> Length? { (try @high) - (try @low) }
+
+pub fn Bounds.contains(self, length: Length) -> Bool {
+  not (@low is some(low) and length < low) and not (@high is some(high) and length > high)
+}
+
+pub spec fn Bounds.allows(self, length: Int) -> Bool { @covers(length, length) }
+
+// Whether they allow all of the lengths from `least` to `most`.
+pub spec fn Bounds.covers(self, least: Int, most: Int) -> Bool {
+  (if @low is some(low) { low <= least }) and (if @high is some(high) { most <= high })
+}
+
+// How far the inner limits stay from the bound on that side, if there is one.
+pub fn Bounds.margin(self, inner: Limits, side: Side) -> Length? {
+  match side {
+    :low => inner.low - (try @low)
+    :high => (try @high) - inner.high
+  }
+}
+
+// If no whole micrometer is within the bounds, the result's band is negative.
+pub fn Bounds.rounded_inward(self) -> Bounds {
+  claim if @low is some(low) {
+    result.low is some(rounded) and is_whole(rounded) and low <= rounded
+  }
+
+  claim if @high is some(high) {
+    result.high is some(rounded) and is_whole(rounded) and rounded <= high
+  }
+
   claim every length: Int {
     if is_whole(length) and @allows(length) { result.allows(length) }
   }
 
-  Limits { low: round_up(@low), high: round_down(@high) }
+  Bounds { low: @low.map(low => round_up(low)), high: @high.map(high => round_down(high)) }
 }
 
 // Formats a length in millimeters, with three decimal places, or more if it takes more to be exact.
@@ -78,3 +119,18 @@ pub fn show(length: Length) -> Text {
 }
 
 pub fn Limits.show(self) -> Text { "{show(@low)} to {show(@high)}" }
+
+pub fn Bounds.show(self) -> Text {
+  match (@low, @high) {
+    (some(low), some(high)) => Limits { low, high }.show()
+    (some(low), none) => "{show(low)} min"
+    (none, some(high)) => "{show(high)} max"
+    (none, none) => panic("a dimension has at least one limit")
+  }
+}
+
+// Says that a size is within the bound on that side, which has to have one.
+pub fn Bounds.describe(self, side: Side) -> Text {
+  limit = @at(side) else panic("an open side causes nothing")
+  "at {if side == :low { "least" } else { "most" }} {show(limit)}"
+}

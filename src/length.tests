@@ -18,9 +18,11 @@ test "a signed number has one sign at most, right before its digits" {
 }
 
 test "limits are rounded inward on both sides of zero" {
-  expect Limits { low: 1, high: 2_999_999 }.rounded_inward().show() == "0.001 to 0.002"
-  expect Limits { low: -2_999_999, high: -1 }.rounded_inward().show() == "-0.002 to -0.001"
-  expect Limits { low: -micrometer, high: 0 }.rounded_inward().show() == "-0.001 to 0.000"
+  expect Bounds { low: 1, high: 2_999_999 }.rounded_inward().show() == "0.001 to 0.002"
+  expect Bounds { low: -2_999_999, high: -1 }.rounded_inward().show() == "-0.002 to -0.001"
+  expect Bounds { low: -micrometer, high: 0 }.rounded_inward().show() == "-0.001 to 0.000"
+  expect Bounds { low: 1, high: none }.rounded_inward().show() == "0.001 min"
+  expect Bounds { low: none, high: 2_999_999 }.rounded_inward().show() == "0.002 max"
 }
 
 test "a length is shown with no digit lost" {

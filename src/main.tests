@@ -542,3 +542,184 @@ test "a reader of verdicts that goes away ends the tool with 141, and not 4" wit
     expect process.wait_for_exit(1m) == 141
   })
 }
+
+const wall = """
+  hold ±0.02
+  axis X from left
+  left to hole 20 ±0.2
+  left to right 23.2 ±0.2
+
+  """
+
+test "a min tightens the limits on its one side" with scenarios {
+  input = wall + "hole to right 3 min\n"
+  stdout = """
+    Axis X, in mm from left
+
+    Feature  Nominal     Low    High   Band  Shop holds
+    hole      20.000  19.800  20.100  0.300       0.040
+    right     23.200  23.100  23.400  0.300       0.040
+
+    Tighter than the drawing:
+    hole, which the drawing allows from 19.800 to 20.200
+      high is down 0.100: right may be as low as 23.100, and hole to right is at least 3.000 (line 5)
+    right, which the drawing allows from 23.000 to 23.400
+      low is up 0.100: hole may be as high as 20.100, and hole to right is at least 3.000 (line 5)
+
+    How each tolerance is divided:
+    Line  Dimension               Drawing    Accepted parts         Shares  Unused
+       3  left to hole   19.800 to 20.200  19.800 to 20.100  0.000 + 0.300   0.100
+       4  left to right  23.000 to 23.400  23.100 to 23.400  0.000 + 0.300   0.100
+       5  hole to right         3.000 min    3.000 to 3.600  0.300 + 0.300   0.000
+
+    """
+  with_tool(() => {
+    expect run_command("", input: input) == CommandResult { stdout }
+  })
+}
+
+test "a max tightens the limits on its one side" with scenarios {
+  input = """
+    hold ±0.02
+    axis Z from face
+    face to step 10 ±0.1
+    face to groove 10.4 ±0.1
+    step to groove 0.5 max  # the gap
+
+    """
+  stdout = """
+    Axis Z, in mm from face
+
+    Feature  Nominal     Low    High   Band  Shop holds
+    step      10.000   9.950  10.100  0.150       0.040
+    groove    10.400  10.300  10.450  0.150       0.040
+
+    Tighter than the drawing:
+    step, which the drawing allows from 9.900 to 10.100
+      low is up 0.050: groove may be as high as 10.450, and step to groove is at most 0.500 (line 5)
+    groove, which the drawing allows from 10.300 to 10.500
+      high is down 0.050: step may be as low as 9.950, and step to groove is at most 0.500 (line 5)
+
+    How each tolerance is divided:
+    Line  Dimension                Drawing    Accepted parts         Shares  Unused
+       3  face to step     9.900 to 10.100   9.950 to 10.100  0.000 + 0.150   0.050
+       4  face to groove  10.300 to 10.500  10.300 to 10.450  0.000 + 0.150   0.050
+       5  step to groove         0.500 max    0.200 to 0.500  0.150 + 0.150   0.000
+
+    """
+  with_tool(() => {
+    expect run_command("", input: input) == CommandResult { stdout }
+  })
+}
+
+test "a min or a max moves no nominal, gets no warning, and shows what's unused" with scenarios {
+  input = """
+    hold ±0.02
+    axis X from left
+    left to bore 45 min
+    left to hole 20 ±0.1
+    hole to bore 30 ±0.1
+    left to hole 21 max
+
+    """
+  stdout = """
+    Axis X, in mm from left
+
+    Feature  Nominal     Low    High   Band  Shop holds
+    bore      50.000  49.950  50.050  0.100       0.040
+    hole      20.000  19.950  20.050  0.100       0.040
+
+    Tighter than the drawing:
+    bore, which the drawing allows from 49.800 to 50.200
+      low is up 0.150: hole may be as high as 20.050, and hole to bore is at least 29.900 (line 5)
+      high is down 0.150: hole may be as low as 19.950, and hole to bore is at most 30.100 (line 5)
+    hole, which the drawing allows from 19.900 to 20.100
+      low is up 0.050: bore may be as high as 50.050, and hole to bore is at most 30.100 (line 5)
+      high is down 0.050: bore may be as low as 49.950, and hole to bore is at least 29.900 (line 5)
+
+    How each tolerance is divided:
+    Line  Dimension              Drawing    Accepted parts         Shares  Unused
+       3  left to bore        45.000 min  49.950 to 50.050  0.000 + 0.100   4.950
+       4  left to hole  19.900 to 20.100  19.950 to 20.050  0.000 + 0.100   0.100
+       5  hole to bore  29.900 to 30.100  29.900 to 30.100  0.100 + 0.100   0.000
+       6  left to hole        21.000 max  19.950 to 20.050  0.000 + 0.100   0.950
+
+    """
+  with_tool(() => {
+    expect run_command("", input: input) == CommandResult { stdout }
+  })
+}
+
+test "a min is in the current unit" with scenarios {
+  input = """
+    units inch
+    hold ±0.001
+    axis X from left
+    left to hole 1 ±0.01
+    left to right 1.135 ±0.01
+    hole to right .125 min
+
+    """
+  stdout = "axis,reference,feature,nominal_mm,low_mm,high_mm\r\n"
+    + "X,left,hole,25.400,25.146,25.527\r\nX,left,right,28.829,28.702,29.083\r\n"
+  with_tool(() => {
+    expect run_command("--csv", input: input) == CommandResult { stdout }
+  })
+}
+
+test "a part is rejected if it breaks a min or a max, but not if it's exactly on one"
+    with scenarios {
+  drawing = wall
+    + "hole to right 3 min\naxis Z from face\n"
+    + "face to step 10 ±0.1\nface to groove 10.4 ±0.1\nstep to groove 0.5 max\n"
+  rows = "p1,X,hole,20.1\np1,X,right,23.1\np1,Z,step,9.95\np1,Z,groove,10.45\n"
+    + "p2,X,hole,19.8\np2,X,right,23.4\np2,Z,step,10.1\np2,Z,groove,10.3\n"
+    + "p3,X,hole,20.2\np3,X,right,23.2\np3,Z,step,10\np3,Z,groove,10.5\n"
+    + "p4,X,hole,20.15\np4,X,right,23.149\np4,Z,step,9.9\np4,Z,groove,10.42\n"
+  stdout = """
+    p1: pass
+    p2: pass
+    p3: usable
+      hole on X is 20.200, 0.100 above its limit of 20.100
+      groove on Z is 10.500, 0.050 above its limit of 10.450
+    p4: reject
+      line 5: hole to right is 2.999, 0.001 below the drawing's 3.000
+      line 9: step to groove is 0.520, 0.020 above the drawing's 0.500
+      hole on X is 20.150, 0.050 above its limit of 20.100
+      step on Z is 9.900, 0.050 below its limit of 9.950
+
+    4 parts: 2 pass, 1 usable, 1 reject, 0 incomplete
+
+    """
+  expect_judged(drawing, columns + rows, CommandResult { exit_code: 4, stdout })
+}
+
+test "a min or a max that can't be kept, or can't be read, is refused" with scenarios {
+  conflict = """
+    axis X: these dimensions conflict, by 0.400 mm at best
+      line 3: left to hole is at least 19.800
+      line 4: left to right is at most 23.400
+      line 5: hole to right is at least 4.000
+    chaindim: 1 problem, so no limits were written
+
+    """
+  too_tight = """
+    axis X: tighter work than the shop can hold is needed for hole, right
+      line 3: left to hole is at most 20.200
+      line 4: left to right is at least 23.000
+      line 5: hole to right is at most 2.850
+      that leaves 0.050 mm of band, and the shop needs 0.040 + 0.040 = 0.080 mm
+    chaindim: 1 problem, so no limits were written
+
+    """
+  unreadable = "chaindim: line 5: expected only a number up to 92 billion with at most 8 decimal "
+    + "places, and no sign, before min or max, not '3 ±0.1'\n"
+  with_tool(() => {
+    expect run_command("", input: wall + "hole to right 4 min\n")
+      == CommandResult { exit_code: 1, stderr: conflict }
+    expect run_command("", input: wall + "hole to right 2.85 max\n")
+      == CommandResult { exit_code: 1, stderr: too_tight }
+    expect run_command("", input: wall + "hole to right 3 ±0.1 min\n")
+      == CommandResult { exit_code: 2, stderr: unreadable }
+  })
+}

@@ -1,7 +1,7 @@
 // Small drawings, and a slow model of how they convert, which shares no code with the program.
 import random
 import ./drawing { Axis, Dimension, Feature }
-import ./length { Length, Limits }
+import ./length { Bounds, Length, Limits }
 
 // The model counts in tenths of a micrometer, so that rounding matters.
 pub const tenth: Length = 100_000
@@ -32,7 +32,7 @@ pub fn sample_axis(drawn: [Drawn], holds: [Hold]) -> Axis {
     }),
     dimensions: List.filled_by(drawn.size, line => {
       one = drawn[line]
-      limits = Limits { low: one.low() * tenth, high: one.high() * tenth }
+      limits = Bounds { low: one.low() * tenth, high: one.high() * tenth }
       Dimension { line, from: one.from, to: one.to, nominal: one.nominal() * tenth, limits }
     }),
   }

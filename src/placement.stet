@@ -5,8 +5,10 @@ import ./spans { Span }
 
 // Whether the dimension is met even when its features are at opposite ends of their limits.
 pub spec fn is_guaranteed(dimension: Dimension, limits: [Limits]) -> Bool {
-  dimension.limits.low <= limits[dimension.to].low - limits[dimension.from].high
-    and limits[dimension.to].high - limits[dimension.from].low <= dimension.limits.high
+  dimension.limits.covers(
+    limits[dimension.to].low - limits[dimension.from].high,
+    limits[dimension.to].high - limits[dimension.from].low,
+  )
 }
 
 // Whether these are limits in whole micrometers that guarantee the dimensions, and have at least
@@ -39,7 +41,12 @@ pub fn spans_for(dimensions: [Dimension], bands: [Length]) -> List<Span> {
 fn span_for(dimension: Dimension, bands: [Length]) -> Span {
   Dimension { from, to, .. } = dimension
   allowed = dimension.limits.rounded_inward()
-  Span { from, to, least: allowed.low + bands[from], most: allowed.high - bands[to] }
+  Span {
+    from,
+    to,
+    least: allowed.low.map(low => low + bands[from]),
+    most: allowed.high.map(high => high - bands[to]),
+  }
 }
 
 // Puts each band halfway between the lowest and the highest place where it could be. The bands have

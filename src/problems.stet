@@ -1,7 +1,7 @@
 // Finds and describes what keeps an axis from having limits.
 import ./chains { Chain }
 import ./drawing { Axis, Dimension, reference }
-import ./length { Length, Limits, show }
+import ./length { Bounds, Length, Limits, Side, show }
 import ./placement { is_layout }
 import ./spans { Span }
 
@@ -71,7 +71,8 @@ pub fn find(axis: Axis, feature_chains: [Chain?]) -> List<Problem> {
 }
 
 fn is_too_tight(dimension: Dimension, bands: [Length]) -> Bool {
-  dimension.limits.rounded_inward().band() < bands[dimension.from] + bands[dimension.to]
+  dimension.limits.rounded_inward().band() is some(room)
+    and room < bands[dimension.from] + bands[dimension.to]
 }
 
 // Finds a loop that can't close, given a span for each dimension. It removes the loop's last line,
@@ -114,8 +115,14 @@ pub fn Problem.describe(self, axis: Axis) -> Text {
 }
 
 // How far up the axis the leg can go, if its dimension has these limits.
-fn Leg.reach(self, limits: Limits) -> Length {
-  if @is_forward { limits.high } else { -limits.low }
+fn Leg.reach(self, limits: Bounds) -> Length {
+  limit = limits.at(@side()) else panic("a loop that can't close has no open side")
+  if @is_forward { limit } else { -limit }
+}
+
+// Which of its dimension's limits stops the leg.
+fn Leg.side(self) -> Side {
+  if @is_forward { :high } else { :low }
 }
 
 fn Leg.end(self) -> Size {
@@ -125,8 +132,7 @@ fn Leg.end(self) -> Size {
 fn describe_legs(axis: Axis, legs: [Leg]) -> Text {
   var text = ""
   for leg in legs {
-    Limits { low, high } = leg.dimension.limits
-    bound = if leg.is_forward { "at most {show(high)}" } else { "at least {show(low)}" }
+    bound = leg.dimension.limits.describe(leg.side())
     text.add("\n  line {leg.dimension.line}: {axis.label(leg.dimension)} is {bound}")
   }
 

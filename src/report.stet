@@ -4,8 +4,8 @@ import unicode
 import ./chains
 import ./conversion { Conversion }
 import ./drawing { Dimension, reference }
-import ./length { show }
-import ./tightening { Change, Side }
+import ./length { Side, show }
+import ./tightening { Change }
 
 pub fn text(conversions: [Conversion]) -> Text {
   claim every converted in conversions { result.contains(inspection_table(converted)) }
@@ -96,11 +96,7 @@ fn describe_sharing(
     :high => "as low as {show(converted.limits[other].low)}"
   }
 
-  bound = match tightening.side_of(dimension, feature, side) {
-    :low => "at least {show(dimension.limits.low)}"
-    :high => "at most {show(dimension.limits.high)}"
-  }
-
+  bound = dimension.limits.describe(tightening.side_of(dimension, feature, side))
   "{converted.axis.features[other].name} may be {other_end}, "
     + "and {converted.axis.label(dimension)} is {bound} (line {dimension.line})"
 }
@@ -118,7 +114,7 @@ fn shares_table(converted: Conversion) -> Text {
       dimension.limits.show(),
       accepted.show(),
       shares.join(" + "),
-      show(dimension.limits.band() - accepted.band()),
+      show(Side.all.filter_map(side => dimension.limits.margin(accepted, side)).sum()),
     ])
   }
 
@@ -170,7 +166,7 @@ pub fn warnings(converted: Conversion) -> List<Text> {
   axis = converted.axis
   chains.mismatches(axis, converted.nominals).map(mismatch => {
     dimension = mismatch.dimension
-    "line {dimension.line}: {axis.label(dimension)} is nominally {show(dimension.nominal)} mm, "
+    "line {dimension.line}: {axis.label(dimension)} is nominally {show(mismatch.nominal)} mm, "
       + "but other dimensions make it {show(mismatch.by_chains)} mm"
   })
 }

@@ -1,6 +1,6 @@
 // Parses one line of a drawing file.
 import unicode
-import ./length { Length, Limits, Unit }
+import ./length { Bounds, Length, Unit }
 
 pub type Statement =
   | units(Unit)
@@ -11,7 +11,7 @@ pub type Statement =
 // What a `hold` line covers. Where it names no feature or no axis, it covers them all.
 pub data Scope { feature: Text? = none, axis: Text? = none }
 
-pub data Distance { nominal: Length, limits: Limits }
+pub data Distance { nominal: Length?, limits: Bounds }
 
 pub type Kind = feature | axis
 
@@ -84,8 +84,16 @@ fn parse_hold(words: [Str], unit: Unit) -> Statement {
   :hold(scope, 2 * error)
 }
 
-// Parses `20 ±0.1`, `20 +0.2 -0.1` or `19.9..20.1`.
+// Parses `20 ±0.1`, `20 +0.2 -0.1`, `19.9..20.1`, `3 min` or `0.5 max`.
 fn parse_distance(text: Str, unit: Unit) -> Distance {
+  if text.strip_suffix(" min") is some(size) {
+    return Distance { nominal: none, limits: Bounds { low: parse_alone(size, unit), high: none } }
+  }
+
+  if text.strip_suffix(" max") is some(size) {
+    return Distance { nominal: none, limits: Bounds { low: none, high: parse_alone(size, unit) } }
+  }
+
   if text.starts_with("-") {
     fail Mistake { message: "a distance can't be negative, so swap the two features" }
   }
@@ -93,7 +101,7 @@ fn parse_distance(text: Str, unit: Unit) -> Distance {
   if with_plus_minus(text).cut_text("±") is (size, some(tolerance)) {
     nominal = parse_number(size, unit)
     error = parse_number(tolerance, unit)
-    return Distance { nominal, limits: Limits { low: nominal - error, high: nominal + error } }
+    return Distance { nominal, limits: Bounds { low: nominal - error, high: nominal + error } }
   }
 
   if text.cut_text("..") is (first, some(second)) {
@@ -102,23 +110,31 @@ fn parse_distance(text: Str, unit: Unit) -> Distance {
       fail expected("two points between the limits, as in '0..0.5'")
     }
 
-    limits = Limits { low: parse_number(first, unit), high: parse_number(second, unit) }
-    if limits.band() < 0 {
+    (low, high) = (parse_number(first, unit), parse_number(second, unit))
+    if high < low {
       fail Mistake { message: "the lower limit has to come first" }
     }
 
-    return Distance { nominal: (limits.low + limits.high) / 2, limits }
+    return Distance { nominal: (low + high) / 2, limits: Bounds { low, high } }
   }
 
-  [size, first, second] = text.words().list()
-    else fail expected("a size and a tolerance, as in '20 ±0.1', '20 +0.2 -0.1' or '19.9..20.1'")
+  [size, first, second] = text.words().list() else fail expected(
+    "a size and a tolerance, as in '20 ±0.1', '20 +0.2 -0.1' or '19.9..20.1', "
+      + "or one limit, as in '3 min' or '0.5 max'"
+  )
   nominal = parse_number(size, unit)
   one_end = nominal + parse_deviation(first, unit)
   other_end = nominal + parse_deviation(second, unit)
   Distance {
     nominal,
-    limits: Limits { low: min(one_end, other_end), high: max(one_end, other_end) },
+    limits: Bounds { low: min(one_end, other_end), high: max(one_end, other_end) },
   }
+}
+
+// Parses all that comes before a `min` or a `max`.
+fn parse_alone(text: Str, unit: Unit) -> Length {
+  length.read(text, unit)
+    else fail expected("only {length.number_form}, and no sign, before min or max, not '{text}'")
 }
 
 fn with_plus_minus(text: Str) -> Text { text.replace("+/-", "±").replace("+-", "±") }

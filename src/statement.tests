@@ -1,6 +1,6 @@
 fn shown_distance(text: Str, unit: Unit = :mm) -> Text {
   some(:dimension(_, _, distance)) = parse("a to b {text}", unit) else panic("it's a dimension")
-  "{length.show(distance.nominal)}: {distance.limits.show()}"
+  "{distance.nominal.map(size => length.show(size)) else "none"}: {distance.limits.show()}"
 }
 
 test "each way to write an even tolerance" {
@@ -12,6 +12,41 @@ test "an uneven tolerance may come in either order, and may leave out the nomina
   expect shown_distance(each("20 +0.2 -0.1", "20 -0.1 +0.2")) == "20.000: 19.900 to 20.200"
   expect shown_distance("20 +0.05 +0.02") == "20.000: 20.020 to 20.050"
   expect shown_distance("20 0 -0.1") == "20.000: 19.900 to 20.000"
+}
+
+test "a min or a max has one limit, and no nominal size" {
+  expect shown_distance(each("3 min", "3.0 \t min", "3 min  # the wall")) == "none: 3.000 min"
+  expect shown_distance(".5 max") == "none: 0.500 max"
+  expect shown_distance("0 min") == "none: 0.000 min"
+  expect shown_distance(".125 min", :inch) == "none: 3.175 min"
+  expect shown_distance(".0001 max", :inch) == "none: 0.00254 max"
+}
+
+test "a min or a max follows one plain number, and ends the line" {
+  form = each(
+    "W",
+    "3W",
+    "W 3",
+    "+3 W",
+    "-3 W",
+    "±3 W",
+    "3 ±0.1 W",
+    "3±0.1 W",
+    "3 +1 -1 W",
+    "3 0 W",
+    "3..5 W",
+    "3 W 5 max",
+    "3 W 5 min",
+    "3 W W",
+    "3 W ±0.1",
+    "3 W 0",
+    "3 W..5",
+    "3 W.",
+    "3 mm W",
+    "3 W#",
+  )
+  expect parse("a to b {form.replace("W", each("min", "max"))}", :mm) fails Mistake { .. }
+  expect parse("a to b 3 {each("MIN", "Max", "minimum")}", :mm) fails Mistake { .. }
 }
 
 test "inches lose nothing" {
@@ -35,7 +70,10 @@ test "a number in groups is refused, wherever it stands" (thousands: Thousands, 
   for space in [" ", "\u{a0}", "\u{202f}"] {
     for fraction in ["", ".", ".0", ".5"] {
       number = "{(1000 * thousands + units).with_commas().replace(",", space)}{fraction}"
-      for form in ["N", "N ±1", "N +1", "N -1", "N 0", "N +1 -1", "N..9999999", "1 ±N", "1 +N"] {
+      for form in [
+        "N", "N ±1", "N +1", "N -1", "N 0", "N +1 -1", "N..9999999", "1 ±N", "1 +N", "N min",
+        "N max",
+      ] {
         expect parse("a to b {form.replace("N", number)}", :mm) fails Mistake { .. }
       }
 

@@ -1,10 +1,8 @@
 // Works out which limits are tighter than the drawing, and why.
 import ./conversion { Conversion }
 import ./drawing { Dimension }
-import ./length { Length, Limits, micrometer }
+import ./length { Length, Limits, Side, micrometer }
 import ./spans
-
-pub type Side = low | high
 
 pub type Cause =
   | rounding
@@ -30,14 +28,16 @@ pub fn find(converted: Conversion) -> List<Tightening> {
 }
 
 fn change(converted: Conversion, feature: Size, by_drawing: Limits, side: Side) -> Change? {
-  amount = margin(by_drawing, converted.limits[feature], side)
+  limits = converted.limits[feature]
+  amount = if side == :low { limits.low - by_drawing.low } else { by_drawing.high - limits.high }
   if amount == 0 { return none }
   if amount < micrometer { return Change { side, amount, cause: :rounding } }
 
   dimension = converted.axis.dimensions.first_where(dimension => {
     (feature == dimension.from or feature == dimension.to)
-      and margin(dimension.limits, converted.accepted(dimension), side_of(dimension, feature, side))
-        < micrometer
+      and dimension.limits.margin(converted.accepted(dimension), side_of(dimension, feature, side))
+        is some(margin)
+      and margin < micrometer
   }) else panic("sharing widens every limit until a dimension stops it")
 
   Change { side, amount, cause: :shares(dimension) }
@@ -46,11 +46,4 @@ fn change(converted: Conversion, feature: Size, by_drawing: Limits, side: Side) 
 // Which of a dimension's limits is approached when one of its features moves to `side`.
 pub fn side_of(dimension: Dimension, feature: Size, side: Side) -> Side {
   if (feature == dimension.to) == (side == :high) { :high } else { :low }
-}
-
-fn margin(outer: Limits, inner: Limits, side: Side) -> Length {
-  match side {
-    :low => inner.low - outer.low
-    :high => outer.high - inner.high
-  }
 }

@@ -2,7 +2,7 @@
 import csv
 import ./conversion { Conversion }
 import ./judgement { Broken, Flagged, Judgement, Verdict }
-import ./length { Length, Limits, show }
+import ./length { Bounds, Length, show }
 
 pub fn text(conversions: [Conversion], judgements: [Judgement]) -> Text {
   var lines = ""
@@ -26,12 +26,18 @@ fn describe_flagged(conversions: [Conversion], flagged: Flagged) -> Text {
   converted = conversions[flagged.place.axis]
   name = "{converted.axis.features[flagged.place.feature].name} on {converted.axis.name}"
   position = flagged.position else return "{name} has no reading"
-  "{name} is {describe_excess(position, converted.limits[flagged.place.feature], "its limit of")}"
+  limits = converted.limits[flagged.place.feature]
+  "{name} is {describe_excess(position, limits.bounds(), "its limit of")}"
 }
 
 // Gives a length that's outside its limits, and how far it is beyond the nearer one.
-fn describe_excess(measured: Length, limits: Limits, whose: Str) -> Text {
-  (side, limit) = if measured < limits.low { ("below", limits.low) } else { ("above", limits.high) }
+fn describe_excess(measured: Length, limits: Bounds, whose: Str) -> Text {
+  (side, limit) = if limits.low is some(low) and measured < low {
+    ("below", low)
+  } else {
+    ("above", limits.high else panic("a length that isn't too low is too high"))
+  }
+
   "{show(measured)}, {show((measured - limit).abs())} {side} {whose} {show(limit)}"
 }
 
