@@ -2,8 +2,8 @@
 import ./drawing { Axis, Dimension, reference }
 import ./length { Length }
 
-// The end of a feature's shortest chain: the sum of its nominal sizes, and how many there are.
-pub data Chain { nominal: Length, depth: Size }
+// The end of a feature's shortest chain, which has `depth` dimensions.
+pub data Chain { depth: Size }
 
 // Whether there's a chain for each feature that has one in the drawing, and for no other.
 pub spec fn are_found(axis: Axis, chains: [Chain?]) -> Bool {
@@ -11,14 +11,13 @@ pub spec fn are_found(axis: Axis, chains: [Chain?]) -> Bool {
     and every feature, chain in chains { (chain is not none) == axis.has_chain_to(feature) }
 }
 
-// Returns each feature's chain, or none if it has none. Of equally short ones, it takes the first
-// that it meets, trying each feature's dimensions in the drawing's order.
+// Returns each feature's chain, or none if it has none.
 pub fn follow(axis: Axis) -> List<Chain?> {
   claim are_found(axis, result)
 
   touching = dimensions_by_feature(axis)
   var chains = List<Chain?>.filled(axis.features.size, none), waiting = Deque<(Size, Chain)>()
-  start = Chain { nominal: 0, depth: 0 }
+  start = Chain { depth: 0 }
   chains[reference] = start
   waiting.push_back((reference, start))
   while waiting.pop_front() is some((feature, chain)) {
@@ -44,9 +43,8 @@ pub fn follow(axis: Axis) -> List<Chain?> {
 
       next = dimension.other_end(feature)
       if chains[next] is not none { continue }
-      size = dimension.nominal else continue
-      step = if next == dimension.to { size } else { -size }
-      longer = Chain { nominal: chain.nominal + step, depth: chain.depth + 1 }
+      if dimension.nominal is none { continue }
+      longer = Chain { depth: chain.depth + 1 }
       chains[next] = longer
       waiting.push_back((next, longer))
     }
@@ -117,13 +115,46 @@ proof fn none_is_missed(axis: Axis, chains: [Chain?], feature: Size, steps: Int)
   }
 }
 
+// Where a feature nominally is. Features that are joined by nominal sizes make a group, and each is
+// measured from its group's first feature, `origin`.
+pub data Nominal { origin: Size, offset: Length }
+
+// Only the reference edge's group has nominal positions.
+pub fn Nominal.position(self) -> Length? {
+  if @origin == reference { @offset } else { none }
+}
+
+// Adds up the nominal sizes along each feature's shortest chain of them. Of equally short ones, it
+// takes the first that it meets, trying each feature's dimensions in the drawing's order.
+pub fn nominals(axis: Axis) -> List<Nominal> {
+  touching = dimensions_by_feature(axis)
+  var found = List<Nominal?>.filled(axis.features.size, none), waiting = Deque<(Size, Length)>()
+  for origin in 0..found.size {
+    if found[origin] is not none { continue }
+    found[origin] = Nominal { origin, offset: 0 }
+    waiting.push_back((origin, 0))
+    while waiting.pop_front() is some((feature, so_far)) {
+      for dimension in touching[feature] {
+        size = dimension.nominal else continue
+        next = dimension.other_end(feature)
+        if found[next] is not none { continue }
+        offset = if next == dimension.to { so_far + size } else { so_far - size }
+        found[next] = Nominal { origin, offset }
+        waiting.push_back((next, offset))
+      }
+    }
+  }
+
+  found.map(nominal => nominal else panic("each feature joins a group, or begins one"))
+}
+
 // A dimension whose nominal size differs from the distance that the chains give its features.
 pub data Mismatch { dimension: Dimension, nominal: Length, by_chains: Length }
 
-pub fn mismatches(axis: Axis, nominals: [Length]) -> List<Mismatch> {
+pub fn mismatches(axis: Axis, found: [Nominal]) -> List<Mismatch> {
   axis.dimensions.filter_map(dimension => {
     nominal = try dimension.nominal
-    by_chains = nominals[dimension.to] - nominals[dimension.from]
+    by_chains = found[dimension.to].offset - found[dimension.from].offset
     if by_chains == nominal { none } else { Mismatch { dimension, nominal, by_chains } }
   })
 }

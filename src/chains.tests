@@ -3,7 +3,7 @@ import ./length
 import ./samples { axis_of }
 
 fn shown_nominals(lines: [Str]) -> List<Text> {
-  follow(axis_of(lines)).map(chain => chain.map(found => length.show(found.nominal)) else "none")
+  nominals(axis_of(lines)).map(one => one.position().map(at => length.show(at)) else "none")
 }
 
 test "a chain is followed in either direction, and in any order of lines" {
@@ -13,6 +13,8 @@ test "a chain is followed in either direction, and in any order of lines" {
 
 test "features that only lead to each other have no chain" {
   expect shown_nominals(["edge to a 20 ±1", "b to c 5 ±1"]) == ["0.000", "20.000", "none", "none"]
+  expect follow(axis_of(["edge to a 20 ±1", "b to c 5 ±1"])).map(chain => chain is none)
+    == [false, false, true, true]
 }
 
 test "the shortest chain gives the nominal position, and a loop that disagrees is found" {
@@ -20,7 +22,7 @@ test "the shortest chain gives the nominal position, and a loop that disagrees i
   expect shown_nominals(lines) == ["0.000", "20.000", "50.500"]
 
   axis = axis_of(lines)
-  found = mismatches(axis, follow(axis).filter_map(chain => chain?.nominal))
+  found = mismatches(axis, nominals(axis))
   expect found.map(each => (each.dimension.line, length.show(each.by_chains))) == [(4, "30.500")]
 }
 
@@ -48,19 +50,19 @@ fn shortest_sums(dimensions: [Dimension]) -> List<Set<Length>> {
   sums
 }
 
-test "every nominal position is the sum along a shortest chain" (drawn: List<(Place, Place, u8)>) {
+test "every nominal position is the sum along a shortest chain" (drawn: List<(Place, Place, u8?)>) {
   var dimensions = List<Dimension>()
   for line, (from, to, size) in drawn {
-    limits = length.Bounds { low: 0, high: 255 }
+    limits = length.Bounds { low: 0, high: size.map(_ => i128(255)) }
     if from != to {
-      dimensions.push(Dimension { line, from, to, nominal: i128(size), limits })
+      dimensions.push(Dimension { line, from, to, nominal: size.map(known => i128(known)), limits })
     }
   }
 
   features = List.filled(6, Feature { name: "f", hold: 0 })
-  found = follow(Axis { name: "X", features, dimensions })
+  found = nominals(Axis { name: "X", features, dimensions })
   for at, sums in shortest_sums(dimensions) {
-    expect if found[at] is some(chain) { sums.has(chain.nominal) } else { sums.is_empty() }
+    expect if found[at].position() is some(sum) { sums.has(sum) } else { sums.is_empty() }
   }
 }
 
@@ -69,5 +71,14 @@ test "a min or a max plays no part in nominal positions, and never disagrees wit
   expect shown_nominals(lines) == ["0.000", "50.000", "20.000"]
 
   axis = axis_of(lines)
-  expect mismatches(axis, follow(axis).filter_map(chain => chain?.nominal)).is_empty()
+  expect mismatches(axis, nominals(axis)).is_empty()
+}
+
+test "a loop that disagrees is found even if its features have no nominal position" {
+  lines: List<Str> = ["edge to a 9 min", "a to b 2 ±1", "b to c 3 ±1", "a to c 5.5 ±1"]
+  expect shown_nominals(lines) == ["0.000", "none", "none", "none"]
+
+  axis = axis_of(lines)
+  found = mismatches(axis, nominals(axis))
+  expect found.map(each => (each.dimension.line, length.show(each.by_chains))) == [(5, "3.500")]
 }

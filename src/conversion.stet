@@ -1,5 +1,5 @@
 // Converts one axis of a drawing into limits from its reference edge.
-import ./chains
+import ./chains { Nominal }
 import ./drawing { Axis, Dimension, reference }
 import ./length { Length, Limits, is_whole }
 import ./placement { is_guaranteed }
@@ -9,7 +9,7 @@ import ./sharing
 // `nominals` and `limits` have an item for each of the axis's features.
 pub type Conversion {
   pub readonly axis: Axis,
-  pub readonly nominals: List<Length>,
+  pub readonly nominals: List<Nominal>,
   pub readonly limits: List<Limits>,
 }
   claim @limits.size == @axis.features.size
@@ -40,11 +40,10 @@ pub fn convert(axis: Axis) -> Conversion {
     }
   }
 
-  feature_chains = chains.follow(axis)
-  found = problems.find(axis, feature_chains)
+  found = problems.find(axis, chains.follow(axis))
   if not found.is_empty() { fail Refusal { problems: found } }
 
-  nominals = feature_chains.map(chain => chain?.nominal else panic("a missing chain is a problem"))
+  nominals = chains.nominals(axis)
   bands = sharing.share(axis.dimensions, axis.narrowest_bands())
   Conversion { axis, nominals, limits: placement.place(axis.dimensions, bands) }
 }

@@ -42,11 +42,20 @@ fn inspection_rows(converted: Conversion) -> List<List<Text>> {
   var rows: List<List<Text>> = [["Feature", "Nominal", "Low", "High", "Band", "Shop holds"]]
   for at, feature in converted.axis.features {
     if at == reference { continue }
-    nominal = converted.nominals[at]
+    nominal = converted.nominals[at].position()
     limits = converted.limits[at]
-    var row = [nominal, limits.low, limits.high, limits.band(), feature.hold].map(one => show(one))
-    row.insert(0, feature.name)
-    if not limits.low <= nominal <= limits.high { row.push("(nominal is outside the limits)") }
+    var row: List<Text> = [
+      feature.name,
+      nominal.map(position => show(position)) else "none",
+      show(limits.low),
+      show(limits.high),
+      show(limits.band()),
+      show(feature.hold),
+    ]
+    if nominal is some(position) and not limits.contains(position) {
+      row.push("(nominal is outside the limits)")
+    }
+
     rows.push(row)
   }
 
@@ -151,7 +160,7 @@ fn csv_rows(conversions: [Conversion]) -> List<List<Text>> {
         axis.name,
         axis.features[reference].name,
         axis.features[at].name,
-        show(converted.nominals[at]),
+        converted.nominals[at].position().map(position => show(position)) else "",
         show(limits.low),
         show(limits.high),
       ])
