@@ -1,19 +1,17 @@
 // Follows the chains of dimensions out from the reference edge.
 import ./drawing { Axis, Dimension, reference }
-import ./length { Length }
+import ./length { Length, Side }
 
 // The end of a feature's shortest chain, which has `depth` dimensions.
 pub data Chain { depth: Size }
 
-// Whether there's a chain for each feature that has one in the drawing, and for no other.
-pub spec fn are_found(axis: Axis, chains: [Chain?]) -> Bool {
-  chains.size == axis.features.size
-    and every feature, chain in chains { (chain is not none) == axis.has_chain_to(feature) }
-}
-
-// Returns each feature's chain, or none if it has none.
-pub fn follow(axis: Axis) -> List<Chain?> {
-  claim are_found(axis, result)
+// Returns each feature's chain, or none if it has none. Given a side, it takes only the chains that
+// limit that side of a feature's position.
+pub fn follow(axis: Axis, side: Side? = none) -> List<Chain?> {
+  claim result.size == axis.features.size
+  claim every feature, chain in result {
+    (chain is not none) == any steps: Size { axis.reaches(feature, steps, side) }
+  }
 
   touching = dimensions_by_feature(axis)
   var chains = List<Chain?>.filled(axis.features.size, none), waiting = Deque<(Size, Chain)>()
@@ -22,28 +20,27 @@ pub fn follow(axis: Axis) -> List<Chain?> {
   waiting.push_back((reference, start))
   while waiting.pop_front() is some((feature, chain)) {
     // Every chain that's found is real, and has been followed further or is waiting to be.
-    invariant are_real(axis, chains)
+    invariant are_real(axis, chains, side)
     invariant every (at, found) in waiting { at < chains.size and chains[at] == found }
     invariant every at, found in chains {
       found is none
-        or is_followed(axis.dimensions, chains, at)
+        or is_followed(axis.dimensions, chains, at, side)
         or any one in waiting { one.0 == at }
     }
 
     for index, dimension in touching[feature] {
-      invariant are_real(axis, chains) and chains[feature] == chain
+      invariant are_real(axis, chains, side) and chains[feature] == chain
       invariant every at, found in chains {
         found is none
           or at == feature
-          or is_followed(axis.dimensions, chains, at)
+          or is_followed(axis.dimensions, chains, at, side)
           or any one in waiting { one.0 == at }
       }
 
-      invariant is_followed(touching[feature][..index], chains, feature)
+      invariant is_followed(touching[feature][..index], chains, feature, side)
 
       next = dimension.other_end(feature)
-      if chains[next] is not none { continue }
-      if dimension.nominal is none { continue }
+      if chains[next] is not none or not dimension.leads_to(next, side) { continue }
       longer = Chain { depth: chain.depth + 1 }
       chains[next] = longer
       waiting.push_back((next, longer))
@@ -52,10 +49,10 @@ pub fn follow(axis: Axis) -> List<Chain?> {
 
   prove every feature in 0..chains.size {
     every steps: Size {
-      if axis.reaches(feature, steps) { chains[feature] is not none }
+      if axis.reaches(feature, steps, side) { chains[feature] is not none }
     }
   } by {
-    none_is_missed(axis, chains, feature, steps)
+    none_is_missed(axis, chains, feature, steps, side)
   }
 
   chains
@@ -81,36 +78,44 @@ fn dimensions_by_feature(axis: Axis) -> List<List<Dimension>> {
 }
 
 // Whether the reference edge has its chain, and the drawing has every chain that was found.
-spec fn are_real(axis: Axis, chains: [Chain?]) -> Bool {
+spec fn are_real(axis: Axis, chains: [Chain?], side: Side?) -> Bool {
   chains.size == axis.features.size
     and chains[reference] is not none
     and every feature, chain in chains {
-      if chain is some(found) { axis.reaches(feature, found.depth) }
+      if chain is some(found) { axis.reaches(feature, found.depth, side) }
     }
 }
 
-// Whether there's a chain at the other end of each of these dimensions that touches the feature.
-spec fn is_followed(dimensions: [Dimension], chains: [Chain?], feature: Int) -> Bool {
+// Whether there's a chain at the other end of each of these dimensions that leads on from the
+// feature.
+spec fn is_followed(dimensions: [Dimension], chains: [Chain?], feature: Int, side: Side?) -> Bool {
   every one in dimensions {
-    (if one.from == feature { chains[one.to] is not none })
-      and (if one.to == feature { chains[one.from] is not none })
+    (if one.from == feature and one.leads_to(one.to, side) { chains[one.to] is not none })
+      and (if one.to == feature and one.leads_to(one.from, side) { chains[one.from] is not none })
   }
 }
 
-proof fn none_is_missed(axis: Axis, chains: [Chain?], feature: Size, steps: Int) {
-  require are_real(axis, chains), feature < chains.size
-  require every at, chain in chains { chain is none or is_followed(axis.dimensions, chains, at) }
+proof fn none_is_missed(axis: Axis, chains: [Chain?], feature: Size, steps: Int, side: Side?) {
+  require are_real(axis, chains, side), feature < chains.size
+  require every at, chain in chains {
+    chain is none or is_followed(axis.dimensions, chains, at, side)
+  }
+
   decreases steps
 
-  claim if axis.reaches(feature, steps) { chains[feature] is not none }
+  claim if axis.reaches(feature, steps, side) { chains[feature] is not none }
 
   if steps > 0 {
     prove every one in axis.dimensions {
-      (if axis.reaches(one.from, steps - 1) { chains[one.to] is not none })
-        and (if axis.reaches(one.to, steps - 1) { chains[one.from] is not none })
+      (if axis.reaches(one.from, steps - 1, side) and one.leads_to(one.to, side) {
+        chains[one.to] is not none
+      })
+        and (if axis.reaches(one.to, steps - 1, side) and one.leads_to(one.from, side) {
+          chains[one.from] is not none
+        })
     } by {
-      none_is_missed(axis, chains, one.from, steps - 1)
-      none_is_missed(axis, chains, one.to, steps - 1)
+      none_is_missed(axis, chains, one.from, steps - 1, side)
+      none_is_missed(axis, chains, one.to, steps - 1, side)
     }
   }
 }

@@ -1,7 +1,7 @@
 // Converts one axis of a drawing into limits from its reference edge.
 import ./chains { Nominal }
 import ./drawing { Axis, Dimension, reference }
-import ./length { Length, Limits, is_whole }
+import ./length { Length, Limits, Side, is_whole }
 import ./placement { is_guaranteed }
 import ./problems { Problem }
 import ./sharing
@@ -14,6 +14,7 @@ pub type Conversion {
 }
   claim @limits.size == @axis.features.size
   claim every feature in 0..@axis.features.size { @axis.has_chain_to(feature) }
+  claim every feature in 0..@axis.features.size, side: Side { @axis.is_limited(feature, side) }
   claim @limits[reference].low == 0 and @limits[reference].high == 0
   claim every limits in @limits { is_whole(limits.low) and is_whole(limits.high) }
   claim every at, limits in @limits { limits.high - limits.low >= @axis.features[at].hold }
@@ -40,7 +41,7 @@ pub fn convert(axis: Axis) -> Conversion {
     }
   }
 
-  found = problems.find(axis, chains.follow(axis))
+  found = problems.find(axis)
   if not found.is_empty() { fail Refusal { problems: found } }
 
   nominals = chains.nominals(axis)
@@ -80,6 +81,7 @@ pub proof fn no_tolerance_is_wasted(conversion: Conversion, other: [Limits]) {
 // If any limits at all would keep the rules, the drawing isn't refused.
 pub proof fn workable_drawings_are_not_refused(axis: Axis, limits: [Limits]) {
   require every feature in 0..axis.features.size { axis.has_chain_to(feature) }
+  require every feature in 0..axis.features.size, side: Side { axis.is_limited(feature, side) }
   require accepts_only_good_parts(limits, axis)
   require every at, one in limits { one.high - one.low >= axis.features[at].hold }
 

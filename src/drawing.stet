@@ -1,5 +1,5 @@
 // What a drawing says, and what it means for a part to meet it.
-import ./length { Bounds, Length }
+import ./length { Bounds, Length, Side }
 import ./spans { Span }
 
 // Every axis lists its reference edge as its first feature.
@@ -32,14 +32,20 @@ pub spec fn Axis.is_met_by(self, part: [Length]) -> Bool {
 
 // Whether the feature can be reached from the reference edge, along dimensions in either direction.
 pub spec fn Axis.has_chain_to(self, feature: Size) -> Bool {
-  any steps: Size { @reaches(feature, steps) }
+  any steps: Size { @reaches(feature, steps, none) }
 }
 
-pub spec fn Axis.reaches(self, feature: Size, steps: Int) -> Bool {
+// Whether some chain from the reference edge limits how low, or how high, the feature can be.
+pub spec fn Axis.is_limited(self, feature: Size, side: Side) -> Bool {
+  any steps: Size { @reaches(feature, steps, side) }
+}
+
+pub spec fn Axis.reaches(self, feature: Size, steps: Int, side: Side?) -> Bool {
   if steps <= 0 { return feature == reference }
   any dimension in @dimensions {
-    (feature == dimension.to and @reaches(dimension.from, steps - 1))
-      or (feature == dimension.from and @reaches(dimension.to, steps - 1))
+    dimension.leads_to(feature, side)
+      and ((feature == dimension.to and @reaches(dimension.from, steps - 1, side))
+        or (feature == dimension.from and @reaches(dimension.to, steps - 1, side)))
   }
 }
 
@@ -50,6 +56,18 @@ pub fn Axis.label(self, dimension: Dimension) -> Text {
 
 pub fn Dimension.other_end(self, feature: Size) -> Size {
   if feature == @to { @from } else { @to }
+}
+
+// Which of the dimension's limits is approached when one of its features moves to `side`.
+pub fn Dimension.side_of(self, feature: Size, side: Side) -> Side {
+  if (feature == @to) == (side == :high) { :high } else { :low }
+}
+
+// Whether a chain that limits `side` can run along the dimension to this end of it. With no side,
+// any dimension will do.
+pub fn Dimension.leads_to(self, feature: Size, side: Side?) -> Bool {
+  limited = side else return true
+  @limits.at(@side_of(feature, limited)) is not none
 }
 
 // The narrowest bands in whole micrometers that the shop can hold.

@@ -723,3 +723,22 @@ test "a min or a max that can't be kept, or can't be read, is refused" with scen
       == CommandResult { exit_code: 2, stderr: unreadable }
   })
 }
+
+test "a feature that has only a min is refused, and gets no made-up limit" with scenarios {
+  stderr = "axis X: bore has no chain of dimensions to left that limits how high it may be\n"
+    + "chaindim: 1 problem, so no limits were written\n"
+  with_tool(() => {
+    expect run_command(each("", "--csv"), input: wall + "left to bore 49.9 min")
+      == CommandResult { exit_code: 1, stderr }
+  })
+}
+
+test "a feature between a min and a max gets limits, but no nominal" with scenarios {
+  input = wall + "left to bore 21.2 min\nbore to right 1 min\n"
+  with_tool(() => {
+    as_report = run_command("", input: input)
+    expect (as_report.exit_code, as_report.stderr) == (0, "")
+    expect as_report.stdout.contains("\nbore        none  21.200  22.000  0.800       0.040\n")
+    expect run_command("--csv", input: input).stdout.ends_with("\nX,left,bore,,21.200,22.000\r\n")
+  })
+}

@@ -50,7 +50,7 @@ fn span_for(dimension: Dimension, bands: [Length]) -> Span {
 }
 
 // Puts each band halfway between the lowest and the highest place where it could be. The bands have
-// to fit, and every feature needs a chain.
+// to fit, and every feature needs a chain that limits each of its sides.
 pub fn place(dimensions: [Dimension], bands: [Length]) -> List<Limits> {
   require bands.size > 0
   proved require every band in bands { is_whole(band) }

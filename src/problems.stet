@@ -1,5 +1,5 @@
 // Finds and describes what keeps an axis from having limits.
-import ./chains { Chain }
+import ./chains
 import ./drawing { Axis, Dimension, reference }
 import ./length { Bounds, Length, Limits, Side, show }
 import ./placement { is_layout }
@@ -7,7 +7,8 @@ import ./spans { Span }
 
 pub type Problem =
   | unchained(feature: Size)
-  | conflict(List<Leg>)   // No part could meet all the dimensions of this loop.
+  | unlimited(feature: Size, side: Side)  // It has chains, but each is open on that side.
+  | conflict(List<Leg>)  // No part could meet all the dimensions of this loop.
   | too_tight(List<Leg>)  // A part could, but limits that ensure it are too narrow for the shop.
 
 // One dimension of a loop. A dimension that's too tight by itself is a loop out and back.
@@ -22,6 +23,7 @@ pub spec fn is_workable(limits: [Limits], axis: Axis) -> Bool {
 pub spec fn Problem.is_true_of(self, axis: Axis) -> Bool {
   match self {
     :unchained(feature) => feature < axis.features.size and not axis.has_chain_to(feature)
+    :unlimited(feature, side) => feature < axis.features.size and not axis.is_limited(feature, side)
     :conflict(_) => every part: List<Length> {
       if part.size == axis.features.size { not axis.is_met_by(part) }
     }
@@ -29,16 +31,26 @@ pub spec fn Problem.is_true_of(self, axis: Axis) -> Bool {
   }
 }
 
-pub fn find(axis: Axis, feature_chains: [Chain?]) -> List<Problem> {
-  proved require chains.are_found(axis, feature_chains)
+pub fn find(axis: Axis) -> List<Problem> {
   claim every problem in result { problem.is_true_of(axis) }
-  claim every feature, chain in feature_chains {
-    result.has(:unchained(feature)) == (chain is none)
+  claim every feature in 0..axis.features.size {
+    result.has(:unchained(feature)) == not axis.has_chain_to(feature)
+  }
+
+  claim every feature in 0..axis.features.size, side: Side {
+    result.has(:unlimited(feature, side))
+      == (axis.has_chain_to(feature) and not axis.is_limited(feature, side))
   }
 
   var found = List<Problem>()
-  for feature, chain in feature_chains {
-    if chain is none { found.push(:unchained(feature)) }
+  (from_below, from_above) = (chains.follow(axis, :low), chains.follow(axis, :high))
+  for feature, chain in chains.follow(axis) {
+    if chain is none {
+      found.push(:unchained(feature))
+    } else {
+      if from_below[feature] is none { found.push(:unlimited(feature, :low)) }
+      if from_above[feature] is none { found.push(:unlimited(feature, :high)) }
+    }
   }
 
   count = axis.features.size
@@ -101,8 +113,9 @@ fn take_loop(
 // Returns a headline, and then any details on indented lines.
 pub fn Problem.describe(self, axis: Axis) -> Text {
   details = match self {
-    :unchained(feature) => {
-      "{axis.features[feature].name} has no chain of dimensions to {axis.features[reference].name}"
+    :unchained(feature) => describe_no_chain(axis, feature)
+    :unlimited(feature, side) => {
+      "{describe_no_chain(axis, feature)} that limits how {side.name} it may be"
     }
     :conflict(legs) => {
       gap = -legs.sum(leg => leg.reach(leg.dimension.limits))
@@ -112,6 +125,10 @@ pub fn Problem.describe(self, axis: Axis) -> Text {
   }
 
   "axis {axis.name}: {details}"
+}
+
+fn describe_no_chain(axis: Axis, feature: Size) -> Text {
+  "{axis.features[feature].name} has no chain of dimensions to {axis.features[reference].name}"
 }
 
 // How far up the axis the leg can go, if its dimension has these limits.

@@ -3,7 +3,7 @@ import ./samples { axis_of }
 
 fn described(lines: [Str]) -> Text {
   axis = axis_of(lines)
-  find(axis, chains.follow(axis)).map(problem => problem.describe(axis)).join("\n")
+  find(axis).map(problem => problem.describe(axis)).join("\n")
 }
 
 test "work that's just what the shop can hold is no problem" {
@@ -15,6 +15,22 @@ test "each feature with no chain is named" {
     axis X: b has no chain of dimensions to edge
     axis X: c has no chain of dimensions to edge
     """
+}
+
+test "each side of a feature that nothing limits is named" {
+  expect described(["edge to a 20 min", "a to b 5 ±1", "edge to c 9 max", "d to a 1 min"]) == """
+    axis X: a has no chain of dimensions to edge that limits how high it may be
+    axis X: b has no chain of dimensions to edge that limits how high it may be
+    axis X: c has no chain of dimensions to edge that limits how low it may be
+    axis X: d has no chain of dimensions to edge that limits how low it may be
+    axis X: d has no chain of dimensions to edge that limits how high it may be
+    """
+}
+
+test "a min and a max can limit both sides, but can conflict or be too tight" {
+  expect described(["edge to a 20 min", "edge to a 20.02 max"]) == ""
+  expect described(["edge to a 20 min", "edge to a 20.019 max"]).starts_with("axis X: tighter work")
+  expect described(["edge to a 20 min", "edge to a 19.999 max"]).contains("conflict, by 0.001 mm")
 }
 
 test "a conflicting loop is shown, with how far it misses" {
@@ -123,9 +139,12 @@ fn check_refusal(drawn: [Drawn], holds: [Hold]) {
   axis = model.sample_axis(drawn, holds)
   needs = List.filled_by(count, at => if at == 0 { 0 } else { holds[at].ceil_div(10) })
   var loops = List<List<Int>>(), too_tight_alone = List<Int>()
-  for problem in find(axis, chains.follow(axis)) {
+  for problem in find(axis) {
     expected = match problem {
       :unchained(at) => "f{at} has no chain of dimensions to f0"
+      :unlimited(at, side) => {
+        "f{at} has no chain of dimensions to f0 that limits how {side.name} it may be"
+      }
       :conflict(legs) => conflict_text(steps_of(drawn, legs))
       :too_tight(legs) => tight_work_text(steps_of(drawn, legs), needs)
     }

@@ -105,7 +105,7 @@ fn describe_sharing(
     :high => "as low as {show(converted.limits[other].low)}"
   }
 
-  bound = dimension.limits.describe(tightening.side_of(dimension, feature, side))
+  bound = dimension.limits.describe(dimension.side_of(feature, side))
   "{converted.axis.features[other].name} may be {other_end}, "
     + "and {converted.axis.label(dimension)} is {bound} (line {dimension.line})"
 }

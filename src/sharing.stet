@@ -30,7 +30,8 @@ pub spec fn is_full(feature: Int, dimensions: [Dimension], bands: [Int]) -> Bool
   }
 }
 
-// Returns each feature's band. The `narrowest` bands have to fit, and every feature needs a chain.
+// Returns each feature's band. The `narrowest` bands have to fit, and every feature needs a chain
+// that limits each of its sides.
 pub fn share(dimensions: [Dimension], narrowest: [Length]) -> List<Length> {
   require narrowest.size > 0
   claim is_widened(result, narrowest)

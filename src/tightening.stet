@@ -35,15 +35,10 @@ fn change(converted: Conversion, feature: Size, by_drawing: Limits, side: Side) 
 
   dimension = converted.axis.dimensions.first_where(dimension => {
     (feature == dimension.from or feature == dimension.to)
-      and dimension.limits.margin(converted.accepted(dimension), side_of(dimension, feature, side))
+      and dimension.limits.margin(converted.accepted(dimension), dimension.side_of(feature, side))
         is some(margin)
       and margin < micrometer
   }) else panic("sharing widens every limit until a dimension stops it")
 
   Change { side, amount, cause: :shares(dimension) }
-}
-
-// Which of a dimension's limits is approached when one of its features moves to `side`.
-pub fn side_of(dimension: Dimension, feature: Size, side: Side) -> Side {
-  if (feature == dimension.to) == (side == :high) { :high } else { :low }
 }
