@@ -5,11 +5,17 @@ import ./tightening
 fn check_against_model(drawn: [Drawn], holds: [Hold]) {
   needs = List.filled_by(count, at => if at == 0 { 0 } else { holds[at].ceil_div(10) })
   unchained = model.unchained_features(drawn)
+  open = model.open_sides(drawn)
   conversion = convert(model.sample_axis(drawn, holds)) catch refusal {
     found = refusal.problems
-    expect not unchained.is_empty() or not model.limits_exist(drawn, needs)
+    expect not unchained.is_empty() or not open.is_empty() or not model.limits_exist(drawn, needs)
     expect found.filter(problem => problem is :unchained(_))
       == unchained.map(at => Problem.unchained(at))
+    expect found.filter_map(problem => {
+      :unlimited(at, side) = problem else return none
+      (Int(at), "{side.name}")
+    }) == open
+
     expect found.any(problem => problem is :conflict(_)) == not model.some_part_exists(drawn)
     if model.some_part_exists(drawn) {
       expect found.any(problem => problem is :too_tight(_)) == not model.limits_exist(drawn, needs)
@@ -18,7 +24,7 @@ fn check_against_model(drawn: [Drawn], holds: [Hold]) {
     return
   }
 
-  expect unchained.is_empty() and model.limits_exist(drawn, needs)
+  expect unchained.is_empty() and open.is_empty() and model.limits_exist(drawn, needs)
   bands = model.deal_one_at_a_time(drawn, needs)
   expect conversion.limits.map(limits => Int(limits.band() / (10 * tenth))) == bands
 
@@ -76,15 +82,19 @@ test "any drawing is refused or converted as the model says" (
   drawn: List<Drawn>,
   holds: [Hold; 5],
 ) {
-  check_against_model(drawn.filter(one => one.from != one.to), holds)
+  sound = drawn.filter(one => one.from != one.to)
+  check_against_model(sound, holds)
+  check_against_model(model.with_two_limits(sound), holds)
 }
 
 test "a sound drawing is converted as the model says" (seed: u64) {
   (drawn, holds) = model.roomy_drawing(seed)
   check_against_model(drawn, holds)
+  check_against_model(model.with_mins_and_maxes(drawn, seed), holds)
 }
 
 test "a cramped drawing is refused or converted as the model says" (seed: u64) {
   (drawn, holds) = model.cramped_drawing(seed)
   check_against_model(drawn, holds)
+  check_against_model(model.with_mins_and_maxes(drawn, seed), holds)
 }

@@ -46,13 +46,24 @@ test "a broken dimension outranks a missing reading, but needs both its ends" {
   expect verdict_at(none, um(99_000)) == :incomplete
 }
 
+test "no size is too great for a min, or too small for a max" {
+  axis =
+    samples.axis_of(["edge to a 20 ±99", "edge to a 3 min", "edge to b 0 ±99", "edge to b 1 max"])
+  converted = conversion.convert(axis) catch _ { panic("the sample is sound") }
+  far = um(92_000_000_000_000)
+  broken = judge([converted], part_at([[none, far, -far]])).broken
+  expect broken.map(one => one.dimension.line) == [3, 5]
+}
+
 // One axis of a generated drawing, and a part's positions on it, in tenths of a micrometer.
 type Sample { drawn: List<Drawn>, converted: Conversion, positions: List<Int?> }
 
 // Most positions are on a limit or within the two, so that every verdict is common.
-fn generate(edit rng: random.Rng) -> Sample {
+fn generate(edit rng: random.Rng, has_mins_and_maxes: Bool) -> Sample {
   loop {
-    (drawn, holds) = model.roomy_drawing(u64(rng.below(1 << 40)))
+    seed = u64(rng.below(1 << 40))
+    (plain, holds) = model.roomy_drawing(seed)
+    drawn = if has_mins_and_maxes { model.with_mins_and_maxes(plain, seed) } else { plain }
     converted = conversion.convert(model.sample_axis(drawn, holds)) catch _ { continue }
     var positions: List<Int?> = [0]
     for limits in converted.limits[1..] {
@@ -72,14 +83,14 @@ fn generate(edit rng: random.Rng) -> Sample {
   }
 }
 
-test "a part is judged as the ticket's words say" (seed: u64) {
+fn check_judgement(seed: u64, has_mins_and_maxes: Bool) {
   var rng = random.new(seed)
-  axes = List.filled_by(1 + rng.below(3), _ => generate(edit rng))
+  axes = List.filled_by(1 + rng.below(3), _ => generate(edit rng, has_mins_and_maxes))
   var broken = List<(Int, Int, Int)>(), flagged = List<(Int, Int, Int?)>()
   for axis, sample in axes {
     for line, one in sample.drawn {
       (some(from), some(to)) = (sample.positions[one.from], sample.positions[one.to]) else continue
-      if to - from < one.low() or to - from > one.high() { broken.push((axis, line, to - from)) }
+      if one.is_broken_by(to - from) { broken.push((axis, line, to - from)) }
     }
 
     for feature in 1..count {
@@ -103,4 +114,9 @@ test "a part is judged as the ticket's words say" (seed: u64) {
   expect judged.flagged.map(one => {
     (Int(one.place.axis), Int(one.place.feature), one.position.map(at => Int(at / tenth)))
   }) == flagged
+}
+
+test "a part is judged as the ticket's words say" (seed: u64) {
+  check_judgement(seed, has_mins_and_maxes: false)
+  check_judgement(seed, has_mins_and_maxes: true)
 }

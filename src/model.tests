@@ -14,15 +14,26 @@ pub type Hold = Int where 1 <= it <= 35
 // Where each feature nominally is. Two of them are before the reference edge.
 pub const nominals = [0, 100, -100, 20_300, -12_000]
 
+pub type Form = two_limits | min | max
+
 // A dimension between two of those features.
-pub data Drawn { from: Place, to: Place, below: Deviation, above: Deviation }
+pub data Drawn {
+  from: Place,
+  to: Place,
+  below: Deviation,
+  above: Deviation,
+  form: Form = :two_limits,
+}
 
 // Variable `to`, minus variable `from`, is at most `most`.
 pub data AtMost { from: Int, to: Int, most: Int }
 
-fn Drawn.nominal(self) -> Int { nominals[@to] - nominals[@from] }
-pub fn Drawn.low(self) -> Int { @nominal() + min(-@below, @above) }
-pub fn Drawn.high(self) -> Int { @nominal() + max(-@below, @above) }
+fn Drawn.size(self) -> Int { nominals[@to] - nominals[@from] }
+pub fn Drawn.low(self) -> Int { @size() + min(-@below, @above) }
+pub fn Drawn.high(self) -> Int { @size() + max(-@below, @above) }
+pub fn Drawn.is_too_short(self, size: Int) -> Bool { @form != :max and size < @low() }
+pub fn Drawn.is_too_long(self, size: Int) -> Bool { @form != :min and size > @high() }
+pub fn Drawn.is_broken_by(self, size: Int) -> Bool { @is_too_short(size) or @is_too_long(size) }
 
 pub fn sample_axis(drawn: [Drawn], holds: [Hold]) -> Axis {
   Axis {
@@ -32,8 +43,13 @@ pub fn sample_axis(drawn: [Drawn], holds: [Hold]) -> Axis {
     }),
     dimensions: List.filled_by(drawn.size, line => {
       one = drawn[line]
-      limits = Bounds { low: one.low() * tenth, high: one.high() * tenth }
-      Dimension { line, from: one.from, to: one.to, nominal: one.nominal() * tenth, limits }
+      limits = Bounds {
+        low: if one.form == :max { none } else { one.low() * tenth },
+        high: if one.form == :min { none } else { one.high() * tenth },
+      }
+
+      nominal: Length? = if one.form == :two_limits { one.size() * tenth } else { none }
+      Dimension { line, from: one.from, to: one.to, nominal, limits }
     }),
   }
 }
@@ -65,10 +81,18 @@ fn can_all_hold(rules: [AtMost]) -> Bool {
 }
 
 pub fn part_rules(drawn: [Drawn]) -> List<AtMost> {
-  drawn.flat_map(one => [
-    AtMost { from: one.from, to: one.to, most: one.high() },
-    AtMost { from: one.to, to: one.from, most: -one.low() },
-  ])
+  var rules = List<AtMost>()
+  for one in drawn {
+    if one.form != :min {
+      rules.push(AtMost { from: one.from, to: one.to, most: one.high() })
+    }
+
+    if one.form != :max {
+      rules.push(AtMost { from: one.to, to: one.from, most: -one.low() })
+    }
+  }
+
+  rules
 }
 
 pub fn some_part_exists(drawn: [Drawn]) -> Bool { can_all_hold(part_rules(drawn)) }
@@ -77,9 +101,8 @@ pub fn some_part_exists(drawn: [Drawn]) -> Bool { can_all_hold(part_rules(drawn)
 // feature's low limit, and `count + at` is its high one.
 pub fn limit_rules(drawn: [Drawn], bands: [Int]) -> List<AtMost> {
   var rules = List.filled_by(count, at => AtMost { from: count + at, to: at, most: -bands[at] })
-  for one in drawn {
-    rules.push(AtMost { from: one.from, to: count + one.to, most: one.high().floor_div(10) })
-    rules.push(AtMost { from: one.to, to: count + one.from, most: (-one.low()).floor_div(10) })
+  for rule in part_rules(drawn) {
+    rules.push(AtMost { from: rule.from, to: count + rule.to, most: rule.most.floor_div(10) })
   }
 
   rules
@@ -98,6 +121,25 @@ pub fn unchained_features(drawn: [Drawn]) -> List<Int> {
   }
 
   List.filled_by(count, at => at).filter(at => not reached.has(at))
+}
+
+// The features that have a chain, but could be any distance down ("low") or up ("high") the axis.
+pub fn open_sides(drawn: [Drawn]) -> List<(Int, Text)> {
+  // How far a rule reaches doesn't matter here, and a loop of these can't conflict.
+  most = greatest_differences(part_rules(drawn).map(rule => AtMost { ..rule, most: 0 }))
+  var open = List<(Int, Text)>()
+  for at in 0..count {
+    if unchained_features(drawn).has(at) { continue }
+    if most[at][0] > 0 { open.push((at, "low")) }
+    if most[0][at] > 0 { open.push((at, "high")) }
+  }
+
+  open
+}
+
+pub fn nominal_position(drawn: [Drawn], at: Int) -> Int? {
+  sized = drawn.filter(one => one.form == :two_limits)
+  if unchained_features(sized).has(at) { none } else { nominals[at] }
 }
 
 pub fn deal_one_at_a_time(drawn: [Drawn], take bands: List<Int>) -> List<Int> {
@@ -119,9 +161,7 @@ pub fn accepts_a_bad_part(drawn: [Drawn], limits: [Limits]) -> Bool {
       (if (corner >> at) % 2 == 0 { limits[at].low } else { limits[at].high }) / tenth
     })
 
-    if drawn.any(one => not one.low() <= part[one.to] - part[one.from] <= one.high()) {
-      return true
-    }
+    if drawn.any(one => one.is_broken_by(Int(part[one.to] - part[one.from]))) { return true }
   }
 
   false
@@ -138,6 +178,27 @@ pub fn roomy_drawing(seed: u64) -> (List<Drawn>, List<Hold>) {
   }
 
   (drawn, List.filled_by(count, _ => Hold(1 + rng.below(35))))
+}
+
+// Turns some dimensions into a min, some into a max, and some into one of each.
+pub fn with_mins_and_maxes(drawn: [Drawn], seed: u64) -> List<Drawn> {
+  var rng = random.new(~seed), changed = List<Drawn>()
+  for one in drawn {
+    forms: List<Form> = match rng.below(6) {
+      0 => [:min]
+      1 => [:max]
+      2 => [:min, :max]
+      else => [:two_limits]
+    }
+
+    for form in forms { changed.push(Drawn { ..one, form }) }
+  }
+
+  changed
+}
+
+pub fn with_two_limits(drawn: [Drawn]) -> List<Drawn> {
+  drawn.map(one => Drawn { ..one, form: :two_limits })
 }
 
 // Formats tenths of a micrometer as millimeters.

@@ -96,6 +96,7 @@ fn steps_of(drawn: [Drawn], legs: [Leg]) -> List<Step> {
   expect legs.map(leg => leg.dimension.line).is_sorted()
   steps = legs.map(leg => {
     one = drawn[leg.dimension.line]
+    expect one.form != if leg.is_forward { :min } else { :max }
     label = "\n  line {leg.dimension.line}: f{one.from} to f{one.to} is at"
     if leg.is_forward {
       Step { start: one.from, end: one.to, most: one.high(), text: "{label} most {mm(one.high())}" }
@@ -170,10 +171,13 @@ fn check_refusal(drawn: [Drawn], holds: [Hold]) {
 }
 
 test "every line and figure of a refusal is true" (drawn: List<Drawn>, holds: [Hold; 5]) {
-  check_refusal(drawn.filter(one => one.from != one.to), holds)
+  sound = drawn.filter(one => one.from != one.to)
+  check_refusal(sound, holds)
+  check_refusal(model.with_two_limits(sound), holds)
 }
 
 test "every line and figure is true when loops only just miss" (seed: u64) {
   (drawn, holds) = model.cramped_drawing(seed)
   check_refusal(drawn, holds)
+  check_refusal(model.with_mins_and_maxes(drawn, seed), holds)
 }

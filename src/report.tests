@@ -1,5 +1,5 @@
 // Checks every line that's printed for generated drawings. conversion.tests checks their limits.
-import ./model { Drawn, Hold, count, mm, nominals, tenth }
+import ./model { Drawn, Hold, count, mm, tenth }
 
 // A drawing that was converted, with its limits in tenths of a micrometer.
 data Sample {
@@ -10,17 +10,19 @@ data Sample {
   highs: List<Int>,
 }
 
-// Each seed gives an axis, unless its drawing is refused.
+// Each seed gives an axis without mins and maxes and one with them, unless they're refused.
 fn samples(seeds: [u64]) -> List<Sample> {
   var found = List<Sample>()
   for seed in seeds {
-    (drawn, holds) = model.roomy_drawing(seed)
-    var axis = model.sample_axis(drawn, holds)
-    axis.name = "X{found.size}"
-    converted = conversion.convert(axis) catch _ { continue }
-    lows = converted.limits.map(limits => Int(limits.low / tenth))
-    highs = converted.limits.map(limits => Int(limits.high / tenth))
-    found.push(Sample { converted, drawn, holds, lows, highs })
+    (plain, holds) = model.roomy_drawing(seed)
+    for drawn in [plain, model.with_mins_and_maxes(plain, seed)] {
+      var axis = model.sample_axis(drawn, holds)
+      axis.name = "X{found.size}"
+      converted = conversion.convert(axis) catch _ { continue }
+      lows = converted.limits.map(limits => Int(limits.low / tenth))
+      highs = converted.limits.map(limits => Int(limits.high / tenth))
+      found.push(Sample { converted, drawn, holds, lows, highs })
+    }
   }
 
   found
@@ -36,10 +38,11 @@ fn unpadded(report: Str) -> List<Text> {
 fn Sample.inspection_lines(self) -> List<Text> {
   var lines: List<Text> = ["Feature Nominal Low High Band Shop holds"]
   for at in 1..count {
-    sizes = [nominals[at], @lows[at], @highs[at], @band(at), @holds[at]].map(size => mm(size))
-    is_outside = nominals[at] < @lows[at] or nominals[at] > @highs[at]
+    nominal = model.nominal_position(@drawn, at)
+    sizes = [@lows[at], @highs[at], @band(at), @holds[at]].map(size => mm(size))
+    is_outside = nominal is some(known) and (known < @lows[at] or known > @highs[at])
     note = if is_outside { " (nominal is outside the limits)" } else { "" }
-    lines.push("f{at} {sizes.join(" ")}{note}")
+    lines.push("f{at} {nominal.map(known => mm(known)) else "none"} {sizes.join(" ")}{note}")
   }
 
   lines
@@ -54,9 +57,9 @@ fn Sample.cause(self, at: Int, step: Int) -> Text {
     part[at] = step + if step < 0 { @lows[at] } else { @highs[at] }
     part[other] = if step < 0 { @highs[other] } else { @lows[other] }
     distance = part[one.to] - part[one.from]
-    if one.low() <= distance <= one.high() { continue }
+    if not one.is_broken_by(distance) { continue }
 
-    bound = if distance < one.low() {
+    bound = if one.is_too_short(distance) {
       "at least {mm(one.low())}"
     } else {
       "at most {mm(one.high())}"
@@ -97,9 +100,17 @@ fn Sample.share_lines(self) -> List<Text> {
   ]
   for line, one in @drawn {
     accepted = [@lows[one.to] - @highs[one.from], @highs[one.to] - @lows[one.from]]
-    unused = one.high() - one.low() - @band(one.from) - @band(one.to)
+    (drawing, unused) = match one.form {
+      :two_limits => (
+        "{mm(one.low())} to {mm(one.high())}",
+        one.high() - one.low() - @band(one.from) - @band(one.to),
+      )
+      :min => ("{mm(one.low())} min", accepted[0] - one.low())
+      :max => ("{mm(one.high())} max", one.high() - accepted[1])
+    }
+
     lines.push(
-      "{line} f{one.from} to f{one.to} {mm(one.low())} to {mm(one.high())} "
+      "{line} f{one.from} to f{one.to} {drawing} "
         + "{mm(accepted[0])} to {mm(accepted[1])} "
         + "{mm(@band(one.from))} + {mm(@band(one.to))} {mm(unused)}"
     )
@@ -124,8 +135,9 @@ test "the CSV has every feature of every axis" (seeds: [u64; 3]) {
   var expected = "axis,reference,feature,nominal_mm,low_mm,high_mm\r\n"
   for axis, sample in axes {
     for at in 1..count {
-      sizes = [nominals[at], sample.lows[at], sample.highs[at]].map(size => mm(size))
-      expected.add("X{axis},f0,f{at},{sizes.join(",")}\r\n")
+      nominal = model.nominal_position(sample.drawn, at).map(known => mm(known)) else ""
+      sizes = [sample.lows[at], sample.highs[at]].map(size => mm(size))
+      expected.add("X{axis},f0,f{at},{nominal},{sizes.join(",")}\r\n")
     }
   }
 
