@@ -4,6 +4,7 @@
 An argument sets the number of features on each axis.
 """
 import csv
+import math
 import os
 import random
 import subprocess
@@ -48,14 +49,26 @@ def oversize_steps(start, end):
     return (rng.randrange(250, 8000), 0) if end - start == 1 else (8000 * COUNT, 8000 * COUNT)
 
 
-def check(shape, pairs, deviations):
+def with_tolerance(size, above, below):
+    """Returns each of a dimension's lines, as its text and its low and high limits."""
+    low, high = (size - Fraction(below, 100000)) * INCH, (size + Fraction(above, 100000)) * INCH
+    return [(f"{size} +{inches(above)} -{inches(below)}", low, high)]
+
+
+def min_and_max(size, above, below):
+    [(_, low, high)] = with_tolerance(size, above, below)
+    return [
+        (f"{inches(100000 * size - below)} min", low, math.inf),
+        (f"{inches(100000 * size + above)} max", -math.inf, high),
+    ]
+
+
+def check(shape, pairs, deviations, write=with_tolerance):
     lines, dimensions = ["units inch", "hold ±.0002", "axis X from f0"], []
     for start, end in rng.sample(pairs, len(pairs)):
-        above, below = map(inches, deviations(start, end))
-        size = end - start
-        lines.append(f"f{start} to f{end} {size} +{above} -{below}")
-        low, high = (size - Fraction(below)) * INCH, (size + Fraction(above)) * INCH
-        dimensions.append((f"f{start}", f"f{end}", low, high))
+        for text, low, high in write(end - start, *deviations(start, end)):
+            lines.append(f"f{start} to f{end} {text}")
+            dimensions.append((f"f{start}", f"f{end}", low, high))
 
     began = time.monotonic()
     table = run(lines, "--csv")
@@ -68,7 +81,10 @@ def check(shape, pairs, deviations):
     for row in csv.DictReader(table.stdout.splitlines()):
         low, high = Fraction(row["low_mm"]), Fraction(row["high_mm"])
         assert low % MICROMETER == 0 and high % MICROMETER == 0 and high - low >= HOLD, row
-        assert Fraction(row["nominal_mm"]) == int(row["feature"][1:]) * INCH, row
+        if write is min_and_max:
+            assert row["nominal_mm"] == "", row
+        else:
+            assert Fraction(row["nominal_mm"]) == int(row["feature"][1:]) * INCH, row
         limits[row["feature"]] = (low, high)
     assert len(limits) == COUNT - 1
 
@@ -88,7 +104,8 @@ def check(shape, pairs, deviations):
     assert report.returncode == 0
     rows = report.stdout.split("\n\n")[1].splitlines()[1:]
     csv_rows = csv.reader(table.stdout.splitlines()[1:])
-    assert [row.split()[:4] for row in rows] == [row[2:] for row in csv_rows]
+    expected = [[row[2], row[3] or "none", *row[4:]] for row in csv_rows]
+    assert [row.split()[:4] for row in rows] == expected
 
     refused = run(lines + [f"f0 to f{COUNT - 1} 1 ±.01"])
     assert (refused.returncode, refused.stdout) == (1, "") and "conflict" in refused.stderr
@@ -97,3 +114,4 @@ def check(shape, pairs, deviations):
 for shape, pairs in SHAPES.items():
     check(shape, pairs, either_way)
 check("fan of oversize steps", SHAPES["fan"], oversize_steps)
+check("ring of mins and maxes", SHAPES["ring"], either_way, min_and_max)
