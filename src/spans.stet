@@ -134,7 +134,7 @@ type Progress {
 // Has each position pull down its neighbors until none has to. Returns a loop if some positions
 // lower each other in a circle, since they would go on falling forever.
 fn lower(spans: [Span], edit positions: [Length]) -> List<Move>? {
-  var progress = List.filled(positions.size, Progress {}), waiting = Deque<Size>()
+  var progress = List.filled_by(positions.size, _ => Progress {}), waiting = Deque<Size>()
   for index, span in spans {
     progress[span.from].moves.push(Move { span: index, is_forward: true })
     progress[span.to].moves.push(Move { span: index, is_forward: false })
