@@ -42,17 +42,7 @@ pub fn find(axis: Axis) -> List<Problem> {
       == (axis.has_chain_to(feature) and not axis.is_limited(feature, side))
   }
 
-  var found = List<Problem>()
-  (from_below, from_above) = (chains.follow(axis, :low), chains.follow(axis, :high))
-  for feature, chain in chains.follow(axis) {
-    if chain is none {
-      found.push(:unchained(feature))
-    } else {
-      if from_below[feature] is none { found.push(:unlimited(feature, :low)) }
-      if from_above[feature] is none { found.push(:unlimited(feature, :high)) }
-    }
-  }
-
+  var found = missing_chains(axis)
   count = axis.features.size
   var rest = axis.dimensions
   while take_loop(edit rest, rest.map(dimension => dimension.span()), count) is some(legs) {
@@ -77,6 +67,38 @@ pub fn find(axis: Axis) -> List<Problem> {
 
     prove every limits: List<Limits> { not is_workable(limits, axis) }
     found.push(:too_tight(legs))
+  }
+
+  found
+}
+
+fn missing_chains(axis: Axis) -> List<Problem> {
+  claim every problem in result { problem.is_true_of(axis) }
+  claim every feature in 0..axis.features.size {
+    result.has(:unchained(feature)) == not axis.has_chain_to(feature)
+  }
+
+  claim every feature in 0..axis.features.size, side: Side {
+    result.has(:unlimited(feature, side))
+      == (axis.has_chain_to(feature) and not axis.is_limited(feature, side))
+  }
+
+  var found = List<Problem>()
+  (from_below, from_above) = (chains.follow(axis, :low), chains.follow(axis, :high))
+  feature_chains = chains.follow(axis)
+  for feature, chain in feature_chains {
+    invariant every at in 0..feature_chains.size {
+      is_chained = at < feature and feature_chains[at] is not none
+      found.has(:unlimited(at, :low)) == (is_chained and from_below[at] is none)
+        and found.has(:unlimited(at, :high)) == (is_chained and from_above[at] is none)
+    }
+
+    if chain is none {
+      found.push(:unchained(feature))
+    } else {
+      if from_below[feature] is none { found.push(:unlimited(feature, :low)) }
+      if from_above[feature] is none { found.push(:unlimited(feature, :high)) }
+    }
   }
 
   found
