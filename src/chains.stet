@@ -13,6 +13,11 @@ pub fn follow(axis: Axis, side: Side? = none) -> List<Chain?> {
     (chain is not none) == any steps: Size { axis.reaches(feature, steps, side) }
   }
 
+  claim result[reference] is not none
+  claim every at, chain in result {
+    chain is none or is_followed(axis.dimensions, result, at, side)
+  }
+
   touching = dimensions_by_feature(axis)
   var chains = List<Chain?>.filled(axis.features.size, none), waiting = Deque<(Size, Chain)>()
   start = Chain { depth: 0 }
@@ -56,6 +61,25 @@ pub fn follow(axis: Axis, side: Side? = none) -> List<Chain?> {
   }
 
   chains
+}
+
+// A side with no chain really is open. Take a part that meets the drawing, and move all such
+// features any distance that way. It still meets the drawing, though its reference edge hasn't
+// moved.
+pub proof fn open_sides_have_no_limit(
+  axis: Axis,
+  side: Side,
+  part: [Length],
+  moved: [Length],
+  distance: Length,
+) {
+  require part.size == axis.features.size, moved.size == part.size, axis.is_met_by(part)
+  require if side == :high { distance >= 0 } else { distance <= 0 }
+  require every at, chain in follow(axis, side) {
+    moved[at] == if chain is none { part[at] + distance } else { part[at] }
+  }
+
+  claim axis.is_met_by(moved) and moved[reference] == part[reference]
 }
 
 fn dimensions_by_feature(axis: Axis) -> List<List<Dimension>> {

@@ -41,6 +41,14 @@ pub fn convert(axis: Axis) -> Conversion {
     }
   }
 
+  // The same goes for each side of the others that no chain limits.
+  claim if fails Refusal { problems: found } {
+    every feature in 0..axis.features.size, side: Side {
+      found.has(:unlimited(feature, side))
+        == (axis.has_chain_to(feature) and not axis.is_limited(feature, side))
+    }
+  }
+
   found = problems.find(axis)
   if not found.is_empty() { fail Refusal { problems: found } }
 

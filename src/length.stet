@@ -83,6 +83,12 @@ pub spec fn Bounds.covers(self, least: Int, most: Int) -> Bool {
   (if @low is some(low) { low <= least }) and (if @high is some(high) { most <= high })
 }
 
+// A min allows its limit and every greater size, and a max its limit and every smaller one.
+pub proof fn one_limit_binds_one_side(limit: Length, size: Int) {
+  claim Bounds { low: limit, high: none }.allows(size) == (size >= limit)
+  claim Bounds { low: none, high: limit }.allows(size) == (size <= limit)
+}
+
 // How far the inner limits stay from the bound on that side, if there is one.
 pub fn Bounds.margin(self, inner: Limits, side: Side) -> Length? {
   match side {

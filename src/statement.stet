@@ -86,6 +86,19 @@ fn parse_hold(words: [Str], unit: Unit) -> Statement {
 
 // Parses `20 ±0.1`, `20 +0.2 -0.1`, `19.9..20.1`, `3 min` or `0.5 max`.
 fn parse_distance(text: Str, unit: Unit) -> Distance {
+  // A min or a max has no nominal size, and no limit but the number that's written.
+  claim if succeeds and text.strip_suffix(" min") is some(size) {
+    result
+        == Distance { nominal: none, limits: Bounds { low: length.read(size, unit), high: none } }
+      and result.limits.low is not none
+  }
+
+  claim if succeeds and text.strip_suffix(" max") is some(size) {
+    result
+        == Distance { nominal: none, limits: Bounds { low: none, high: length.read(size, unit) } }
+      and result.limits.high is not none
+  }
+
   if text.strip_suffix(" min") is some(size) {
     return Distance { nominal: none, limits: Bounds { low: parse_alone(size, unit), high: none } }
   }
