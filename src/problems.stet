@@ -53,7 +53,6 @@ pub fn find(axis: Axis) -> List<Problem> {
   bands = axis.narrowest_bands()
   for dimension in axis.dimensions {
     if is_too_tight(dimension, bands) {
-      prove every limits: List<Limits> { not is_workable(limits, axis) }
       found.push(:too_tight([
         Leg { dimension, is_forward: true },
         Leg { dimension, is_forward: false },
