@@ -64,7 +64,6 @@
 - A `max` doesn't stop at zero. So `a to b 0.5 max` accepts `b` anywhere before `a`.
 - A feature that could be any distance up or down the axis, as with only `left to bore 45 min`, is
   refused with exit code 1, since its band has no middle. Each side that's open is reported.
-- For a `min` or a `max`, Unused is the distance from its limit to the nearest accepted size.
 - A limit is "tighter" if it's inside the range that the feature has on parts that meet the drawing.
 - Every feature with no chain, and every dimension that's too tight by itself, is reported in one
   run. A loop that runs through the last line of a reported one may only show up once that's mended.
