@@ -53,3 +53,53 @@ A misspelled name still takes a dimension away from the real feature, as the own
 A band of about 140 million km stops the program with exit code 101. In inches, chain 62 dimensions
 of `92000000000 ±0.1` from `left` to `a`, and add `a to z 0 max` and `left to z 0 min`. Each number is
 allowed, but no real drawing is like that.
+
+## 2027-01-09, a second review, at c9ec576
+No new bug. The code hasn't changed since the review above, so its bug with a second `--parts` is
+still there.
+
+### What I tried
+All of it was on the built program, and chosen for what the review above left out.
+- 12,000 random drawings of up to 7 features, against a model of my own, for the explanations. It
+  agreed on the lines and figures of 221 conflicts and 774 reports of tight work, on the open sides,
+  on 52,000 causes of a tighter limit, on which drawings get a warning, and on shares and centering.
+- "A drawing that's converted today gets exactly the same output." The 6,018 of those drawings that
+  were drawn without mins and maxes got the same output, messages and exit code from a build of
+  172f4bf, with and without `--csv`.
+- 10,000 random readings files, with shuffled columns, cells of several lines, mixed line endings
+  and odd names. In the 6,086 with faults, the first was reported on the right line. The rest got
+  the right verdicts.
+- About 80 odd inputs: holds that overlap or are out of place, stray quotes, wide and very long
+  names, empty options, slow pipes that don't block, and a limit on the size of the output file.
+- 32 large drawings, each in three orders: chains of mins or maxes, many conflicts, and a dimension
+  between every pair of features. Those of 1,000 features took 4.3 s at worst. A readings file of
+  2 million parts took 1.4 s, and the reject in its last row was found.
+
+### For the owner to decide
+These follow the rules as they're written, but could hurt a user.
+1. **Ditto marks in an ignored column can hide a bad part, with exit code 0.** Against `left to hole
+   20 ±0.1`, this file gets `2 parts: 2 pass` and no warning. `p3` is 4.9 mm out, and has no verdict.
+
+       part,axis,feature,measured_mm,note
+       p1,X,hole,20,new probe
+       p2,X,hole,20,"
+       p3,X,hole,25,"
+
+   It's valid CSV, in which all that's between the two marks is one note, so I didn't count it. It
+   takes a file that's edited by hand, since a spreadsheet would escape the marks. Should a cell get
+   a warning if it has a line that reads as a row?
+2. **A `hold` above `units inch` is in mm, so work that's too tight gets through.** Take `hold ±.001`,
+   `units inch`, `axis X from left` and `left to bore 1 ±.0002`. That's converted with no warning,
+   though a shop that meant inches can't hold it. With the first two lines swapped, it's refused. The
+   only sign is the report's Shop holds column, which the CSV lacks. Should a hold in mm get a
+   warning when every dimension is in inches?
+3. **A hold for a feature beats a looser one for its axis.** With `hold ±0.005 for bore` under axis X
+   and `hold ±0.05 on Y` under axis Y, `base to bore 12 ±0.01` on Y is converted with no warning.
+   NOTES.md gives that order, and says that a hold covers the whole file. README.md says neither, so
+   a user could take the first line to be for X alone. Should the looser one win, or the pair be
+   refused until a `for bore on Y` settles it?
+
+### Seen, but not counted
+Refusing is slow when there are tens of thousands of conflicts. With a dimension between every pair
+of 300 features, and those from the edge 25.4 times too large, it took up to 50 s and wrote 18 MB of
+messages. With 100 features it took 0.3 s. A real drawing is unlikely to have 44,850 dimensions.
