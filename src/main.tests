@@ -511,6 +511,27 @@ test "readings that can't be read exit with 2" with scenarios {
   })
 }
 
+const one_hole = "hold ±0.01\naxis X from left\nleft to hole 20 ±0.1\n"
+
+test "a second --parts is refused, however it's written" with scenarios {
+  first = "--parts{each(" ", "=")}{each("morning.csv", "evening.csv", "missing.csv")}"
+  second = "--parts{each(" ", "=")}evening.csv"
+  stderr = "chaindim: --parts was given twice (see --help)\n"
+  with_tool(() => {
+    scenarios.write_file("drawing.txt", one_hole)
+    scenarios.write_file("morning.csv", columns + "p1,X,hole,25\n")
+    scenarios.write_file("evening.csv", columns + "p2,X,hole,20\n")
+    for line in ["{first} {second} drawing.txt", "{first} drawing.txt --csv {second}"] {
+      expect run_command(line) == CommandResult { exit_code: 2, stderr }
+    }
+  })
+}
+
+test "a second --csv loses nothing, and is accepted" with scenarios {
+  stdout = "part,verdict,broken_lines\r\np,pass,\r\n"
+  expect_judged(one_hole, columns + "p,X,hole,20", CommandResult { stdout }, "--csv --csv")
+}
+
 test "a drawing is refused as it is without --parts, whatever the readings" with scenarios {
   (input, exit_code, reason) = each(
     ("hold ±0.03\naxis X from left\nleft to hole 20 ±0.1\nhole to bore 30 ±0.05\n", 1, "tighter"),
