@@ -25,6 +25,7 @@
 11. `pass` uses the very limits that the inspection tables give.
 12. Every part in the readings gets one verdict, which depends only on its own rows.
 13. A `min` never limits its size from above, and a `max` never limits it from below.
+14. When parts are judged, no readings file that was given is left out.
 
 ## Other rules
 - Each feature gets what the shop can hold, and the rest of a tolerance is shared equally.

@@ -142,7 +142,8 @@ fn main() -> u8 {
   // Once the options are accepted, the exit code is 0 only if the output was written.
   claim if result == 0 { run returned 0 or cli.read failed _ }
 
-  options = cli.read<Options>("chaindim") catch e { return cli.report(e) }
+  // A second --parts would otherwise replace the first, whose parts would get no verdict.
+  options = cli.read<Options>("chaindim", reject_repeats: true) catch e { return cli.report(e) }
   run(options) catch failure {
     match failure {
       :refused(problems) => {
