@@ -532,6 +532,30 @@ test "a second --csv loses nothing, and is accepted" with scenarios {
   expect_judged(one_hole, columns + "p,X,hole,20", CommandResult { stdout }, "--csv --csv")
 }
 
+test "ditto marks can't hide a bad part" with scenarios {
+  readings = each(
+    "part,note,axis,feature,measured_mm\np1,new probe,X,hole,20\n"
+      + "p2,\",X,hole,25\np3,\",X,hole,20\n",
+    "part,axis,feature,measured_mm,note\r\np1,X,hole,20,new probe\r\n"
+      + "p2,X,hole,20,\"\r\np3,X,hole,25,\"\r\n",
+  )
+  stderr = "chaindim: readings.csv: line 3: a quoted cell has a line break and enough commas "
+    + "for a row, so a ditto mark (\") may be hiding one\n"
+  expect_judged(one_hole, readings, CommandResult { exit_code: 2, stderr }, each("", "--csv"))
+}
+
+test "a note may have several lines, or many commas" with scenarios {
+  readings = """
+    part,axis,feature,measured_mm,note
+    p1,X,hole,20,"burr, scratch, dent
+    cleaned, measured again"
+    p2,X,hole,25,"probes 1, 2, 3, 4, 5"
+
+    """
+  stdout = "part,verdict,broken_lines\r\np1,pass,\r\np2,reject,3\r\n"
+  expect_judged(one_hole, readings, CommandResult { exit_code: 4, stdout }, "--csv")
+}
+
 test "a drawing is refused as it is without --parts, whatever the readings" with scenarios {
   (input, exit_code, reason) = each(
     ("hold ±0.03\naxis X from left\nleft to hole 20 ±0.1\nhole to bore 30 ±0.05\n", 1, "tighter"),
