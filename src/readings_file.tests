@@ -129,3 +129,17 @@ test "a damaged file is read or refused" (position: u16, new_byte: u8?) {
   if new_byte is some(byte) { contents[index] = byte } else { contents.truncate(index) }
   expect 1 <= (parse_for_plate(contents).size catch _ { 1 }) <= 2
 }
+
+// The header and three rows each have a note at both ends, and any of those may be a ditto mark.
+test "every row that was typed is read, or the file is refused" {
+  usual = each("", "burr", `"1, 2, 3, 4, 5, 6, 7"`, "\"burr, dent\ncleaned\"")
+  notes = List.filled_by(8, _ => if each(false, true) { `"` } else { usual })
+  rows = [header.trim(), "p1,X,hole,1", "p2,X,hole,2", "p3,X,hole,3"]
+  lines = List.filled_by(4, at => "{notes[2 * at]},{rows[at]},{notes[2 * at + 1]}")
+  found = summary(lines.join(each("\n", "\r\n"))) catch _ {
+    expect notes.has(`"`)
+    return
+  }
+
+  expect found == [1, 2, 3].map(at => "p{at}: 0.000 {at}.000 ? 0.000 ? ?")
+}
