@@ -1,6 +1,11 @@
 # Notes
 
 ## Open questions about the spec
+- Should more cells of several lines be refused? Ditto marks that pair up across different columns
+  can still join two rows, in a cell with too few commas to be refused, and then a part is lost. Under
+  `part,a,b,c,axis,feature,measured_mm`, the rows `p2,",",",X,hole,25` and `p3,x,",x,X,hole,20` are
+  one row, which gives `p2` the reading 20. The same can happen if a mark joins the header to a row.
+  For now they're accepted, as the owner's rule says. Refusing every line break in a cell would end it.
 - What nominal should a feature have if every chain to it runs through a `min` or a `max`, as with
   `left to bore 49.9 min` and `left to bore 50.1 max`? Those play no part in nominal positions, but
   safe limits exist, so rule 5 forbids refusing the drawing. For now it's converted, and the feature
@@ -25,7 +30,8 @@
 11. `pass` uses the very limits that the inspection tables give.
 12. Every part in the readings gets one verdict, which depends only on its own rows.
 13. A `min` never limits its size from above, and a `max` never limits it from below.
-14. When parts are judged, no readings file that was given is left out.
+14. When parts are judged, no readings file that was given is left out, and no whole row of it is
+    taken for part of a cell.
 
 ## Other rules
 - Each feature gets what the shop can hold, and the rest of a tolerance is shared equally.
@@ -73,6 +79,7 @@
   a reading with a space in or around it is a bad number, and a line of spaces or commas isn't empty.
 - A control character in a part's name is any that a drawing refuses, or a tab. That includes line
   separators and marks that change the direction of text, which could disguise a verdict.
+- A carriage return by itself counts as a line break in a cell that has enough commas for a row.
 - A column that's ignored may be repeated, or have no name.
 - A reference edge's row may be empty. A part that has only such rows, or only empty readings, is
   still in the batch, and is `incomplete`.

@@ -80,13 +80,16 @@ fn read_parts(edit reader: csv.Reader, places: Places) -> Map<Text, Part> {
 
 // csv.named_reader would refuse a repeat among the columns that are ignored.
 fn Header.read(names: [Text]) -> Header {
-  Header {
+  header = Header {
     part: find_column(names, "part"),
     axis: find_column(names, "axis"),
     feature: find_column(names, "feature"),
     measured: find_column(names, "measured_mm"),
     size: names.size,
   }
+
+  check_no_row_is_hidden(names)
+  header
 }
 
 fn find_column(names: [Text], wanted: Str) -> Size {
@@ -105,11 +108,23 @@ fn Header.pick(self, cells: [Text]) -> Row {
     }
   }
 
+  check_no_row_is_hidden(cells)
   Row {
     part: cells[@part],
     axis: cells[@axis],
     feature: cells[@feature],
     measured: cells[@measured],
+  }
+}
+
+// Two ditto marks in a column are valid quoting, and make one cell of all that's between them.
+// There's a cell here for each of the header's columns.
+fn check_no_row_is_hidden(cells: [Text]) {
+  if cells.any(cell => (cell.has('\n') or cell.has('\r')) and cell.count(",") >= cells.size - 1) {
+    fail Mistake {
+      message: "a quoted cell has a line break and enough commas for a row, "
+        + `so a ditto mark (") may be hiding one`,
+    }
   }
 }
 

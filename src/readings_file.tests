@@ -118,6 +118,23 @@ test "lines inside a quoted cell are counted" {
     == "4: line 2 already gives hole on X for part p"
 }
 
+test "a cell is refused just when it has a line break and enough commas for a row" {
+  (columns, commas) = (each(5, 6), each(3..=6))
+  line_break = each("", "\n", "\r\n", "\r")
+  cell = "\"a{each("{line_break}{",".repeat(commas)}", "{",".repeat(commas)}{line_break}")}b\""
+  padding = ",".repeat(columns - 4)
+  var lines: List<Text> = [header.trim() + padding, "p,X,hole,1{padding}", "q,X,hole,1{padding}"]
+  at = each(0..3)
+  lines[at].add(cell)
+  expect refusal(lines.join("\n"))
+    == if line_break != "" and commas >= columns - 1 {
+      "{at + 1}: a quoted cell has a line break and enough commas for a row, "
+        + `so a ditto mark (") may be hiding one`
+    } else {
+      "accepted"
+    }
+}
+
 test "bytes that aren't UTF-8 are refused with their line" {
   expect refusal(concat([header, "\np", [0xe9], ",X,hole,20\n"])) == "3: the line isn't UTF-8 text"
 }
@@ -141,5 +158,9 @@ test "every row that was typed is read, or the file is refused" {
     return
   }
 
-  expect found == [1, 2, 3].map(at => "p{at}: 0.000 {at}.000 ? 0.000 ? ?")
+  // If marks join the lines two by two, end to start, that's a file of 11 columns and one row.
+  // Its cells hide no comma, so it has to be accepted. NOTES.md asks the owner about that.
+  is_joined = [0, 1, 2, 3, 4, 5, 6, 7].filter(at => notes[at] == `"`) == [1, 2, 5, 6]
+  parts: List<Int> = if is_joined { [2] } else { [1, 2, 3] }
+  expect found == parts.map(at => "p{at}: 0.000 {at}.000 ? 0.000 ? ?")
 }
