@@ -787,3 +787,32 @@ test "a feature between a min and a max gets limits, but no nominal" with scenar
     expect run_command("--csv", input: input).stdout.ends_with("\nX,left,bore,,21.200,22.000\r\n")
   })
 }
+
+const gap = "hold ±0.02\naxis Z from face\nface to step 10 ±0.1\nface to groove 10.4 ±0.1\n"
+
+test "a max that's the wrong way round gets a warning, and is taken as written" with scenarios {
+  input = gap + "groove to step 0.5 max\n"
+  stderr = "chaindim: warning: line 5: groove to step is at most -0.200 mm on accepted parts, "
+    + "so the features of this max may be the wrong way round\n"
+  stdout = "axis,reference,feature,nominal_mm,low_mm,high_mm\r\n"
+    + "Z,face,step,10.000,9.900,10.100\r\nZ,face,groove,10.400,10.300,10.500\r\n"
+  with_tool(() => {
+    expect run_command("--csv", input: input) == CommandResult { stdout, stderr }
+    as_report = run_command("", input: input)
+    expect (as_report.exit_code, as_report.stderr) == (0, stderr)
+    expect as_report.stdout.contains("0.500 max  -0.600 to -0.200")
+  })
+
+  verdicts = "p1: pass\n\n1 part: 1 pass, 0 usable, 0 reject, 0 incomplete\n"
+  rows = "p1,Z,step,9.9\np1,Z,groove,10.5\n"
+  expect_judged(input, columns + rows, CommandResult { stdout: verdicts, stderr })
+}
+
+test "a max gets its warning at a micrometer below zero, but not at zero" with scenarios {
+  reversed = gap + "groove to step 0.5 max\n"
+  with_tool(() => {
+    expect run_command("", input: reversed.replace("10.4", "10.2")).stderr == ""
+    expect run_command("", input: reversed.replace("10.4", "10.201")).stderr
+      .contains("line 5: groove to step is at most -0.001 mm")
+  })
+}
