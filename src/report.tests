@@ -143,3 +143,20 @@ test "the CSV has every feature of every axis" (seeds: [u64; 3]) {
 
   expect csv_text(axes.map(sample => sample.converted)) == expected
 }
+
+// The model's nominal sizes always add up, so there's nothing else to warn of.
+test "a max is warned of just when every accepted part has it backwards" (seeds: [u64; 3]) {
+  for sample in samples(seeds) {
+    var expected = List<Text>()
+    for line, one in sample.drawn {
+      greatest = sample.highs[one.to] - sample.lows[one.from]
+      if one.form != :max or greatest >= 0 { continue }
+      expected.push(
+        "line {line}: f{one.from} to f{one.to} is at most {mm(greatest)} mm on accepted parts, "
+          + "so the features of this max may be the wrong way round"
+      )
+    }
+
+    expect warnings(sample.converted) == expected
+  }
+}
