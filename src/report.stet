@@ -170,12 +170,30 @@ fn csv_rows(conversions: [Conversion]) -> List<List<Text>> {
   rows
 }
 
-// Returns a line for each loop that can close, but not at its nominal sizes, which may be a typo.
+// Returns a line for each dimension that may be a slip, in the drawing's order.
 pub fn warnings(converted: Conversion) -> List<Text> {
-  axis = converted.axis
-  chains.mismatches(axis, converted.nominals).map(mismatch => {
-    dimension = mismatch.dimension
-    "line {dimension.line}: {axis.label(dimension)} is nominally {show(mismatch.nominal)} mm, "
+  doubts = mismatched_loops(converted) + reversed_maxes(converted)
+  doubts.sorted_by(((dimension, _)) => dimension.line).map(((dimension, doubt)) => {
+    "line {dimension.line}: {converted.axis.label(dimension)} {doubt}"
+  })
+}
+
+// These loops can close, but not at their nominal sizes.
+fn mismatched_loops(converted: Conversion) -> List<(Dimension, Text)> {
+  chains.mismatches(converted.axis, converted.nominals).map(mismatch => {
+    doubt = "is nominally {show(mismatch.nominal)} mm, "
       + "but other dimensions make it {show(mismatch.by_chains)} mm"
+    (mismatch.dimension, doubt)
+  })
+}
+
+// A max has no least size, so it checks nothing if its second feature always comes first.
+fn reversed_maxes(converted: Conversion) -> List<(Dimension, Text)> {
+  converted.axis.dimensions.filter_map(dimension => {
+    greatest = converted.accepted(dimension).high
+    if dimension.limits.low is not none or greatest >= 0 { return none }
+    doubt = "is at most {show(greatest)} mm on accepted parts, "
+      + "so the features of this max may be the wrong way round"
+    (dimension, doubt)
   })
 }
