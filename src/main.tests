@@ -816,3 +816,37 @@ test "a max gets its warning at a micrometer below zero, but not at zero" with s
       .contains("line 5: groove to step is at most -0.001 mm")
   })
 }
+
+const hold_above_inches = "hold ±.001\nunits inch\naxis X from left\nleft to bore 1 ±.0002\n"
+
+fn hold_warning(line: Int) -> Text {
+  "chaindim: warning: line {line}: this hold is read in mm, since no units line is above it, "
+    + "but the first dimension is in inches\n"
+}
+
+test "a hold above units inch gets a warning, and is still read in mm" with scenarios {
+  stderr = hold_warning(1)
+  stdout =
+    "axis,reference,feature,nominal_mm,low_mm,high_mm\r\nX,left,bore,25.400,25.395,25.405\r\n"
+  with_tool(() => {
+    expect run_command("--csv", input: hold_above_inches) == CommandResult { stdout, stderr }
+    as_stated = run_command("", input: "units mm\n" + hold_above_inches)
+    expect (as_stated.exit_code, as_stated.stderr) == (0, "")
+    expect run_command("", input: "\n" + hold_above_inches)
+      == CommandResult { stdout: as_stated.stdout, stderr: hold_warning(2) }
+  })
+
+  verdicts = "p: pass\n\n1 part: 1 pass, 0 usable, 0 reject, 0 incomplete\n"
+  expected = CommandResult { stdout: verdicts, stderr }
+  expect_judged(hold_above_inches, columns + "p,X,bore,25.4", expected)
+}
+
+test "warnings come in line order, and only if the drawing is converted" with scenarios {
+  input = hold_above_inches + "bore to left 1 max\nleft to bore 1.01 ±1\nbore to left 2 max\n"
+  with_tool(() => {
+    expect run_command("", input: input).stderr.lines().map(line => line.split(':').list()[2])
+      == [" line 1", " line 5", " line 6", " line 7"]
+    refused = run_command("", input: input + "axis Y from e\ne to a 1 ±0")
+    expect refused.exit_code == 1 and not refused.stderr.contains("warning")
+  })
+}
