@@ -850,3 +850,36 @@ test "warnings come in line order, and only if the drawing is converted" with sc
     expect refused.exit_code == 1 and not refused.stderr.contains("warning")
   })
 }
+
+// AT is the line's index.
+table Line  | typed: Str {
+  hold      | "hold ±.001 for fAT"
+  mm        | "units mm"
+  inch      | "units inch"
+  dimension | "e to gAT 1 ±0.1"
+}
+
+test "a hold is warned of just when it has no unit and the first dimension is in inches"
+    with scenarios {
+  lines = List.filled_by(4, _ => each(Line.all))
+  var input = "axis X from e\n"
+  for at, line in lines { input.add(line.typed.replace("AT", "{at}") + "\n") }
+  if lines.has(:dimension) { input.add("axis Y from e\n") }
+  for at in 0..4 { input.add("e to f{at} 1 ±0.1\n") }
+  input.add("hold ±.001\n")
+
+  first_dimension = lines.find(:dimension) else lines.size
+  var stderr = ""
+  if lines[..first_dimension].last_where(line => line is :mm | :inch) == :inch {
+    for at, line in lines {
+      if line == :hold and not lines[..at].any(above => above is :mm | :inch) {
+        stderr.add(hold_warning(at + 2))
+      }
+    }
+  }
+
+  with_tool(() => {
+    outcome = run_command("--csv", input: input)
+    expect (outcome.exit_code, outcome.stderr) == (0, stderr)
+  })
+}
