@@ -57,9 +57,8 @@
 - A feature is on an axis only if a dimension there names it.
 - The reference edge is at exactly 0, takes no share of a tolerance, and isn't in the tables.
   A `hold` for it is accepted, and has no effect on that axis.
-- A `hold` line covers the whole file, wherever it is. The most specific wins: feature and axis,
-  then feature, then axis, then neither. One that names an unknown feature or axis is refused.
-  So is one that covers exactly what an earlier one does, even with the same tolerance.
+- A `hold` line that names an unknown feature or axis is refused. So is one that covers exactly what
+  an earlier one does, even with the same tolerance.
 - A hold's band is rounded up to a whole micrometer before it's used.
 - When micrometers don't divide evenly, the features that are named first get the odd ones.
 - A band with room to move is put halfway between its lowest and highest places, rounding down.
@@ -74,7 +73,7 @@
 - A limit is "tighter" if it's inside the range that the feature has on parts that meet the drawing.
 - Every feature with no chain, and every dimension that's too tight by itself, is reported in one
   run. A loop that runs through the last line of a reported one may only show up once that's mended.
-- Warnings go to standard error, and don't change the exit code.
+- Warnings come in the order of their lines. A drawing that's refused gets none.
 - Nothing in a readings file is trimmed, and case counts. So `p1`, `P1` and `p1 ` are three parts,
   a reading with a space in or around it is a bad number, and a line of spaces or commas isn't empty.
 - A control character in a part's name is any that a drawing refuses, or a tab. That includes line

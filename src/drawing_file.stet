@@ -4,6 +4,8 @@ import ./length { Length, Unit }
 import ./spelling
 import ./statement { Distance, Kind, Mistake, Scope, Statement }
 
+pub data Drawing { axes: List<Axis>, warnings: List<Text> }
+
 // `line` is none if the file as a whole is at fault.
 pub data Invalid { line: Int?, message: Text }
 
@@ -21,6 +23,8 @@ type Mention { line: Int, name: Text }
 
 type Draft {
   unit: Unit = :mm,
+  first_units_line: Int? = none,
+  first_dimension_unit: Unit? = none,
   axes: List<DraftAxis> = [],
   holds: Map<Scope, Hold> = Map(),
   first_mentions: Map<Text, Mention> = Map(),           // By each name's appearance.
@@ -45,10 +49,10 @@ spec fn is_consistent(one: Str, other: Str) -> Bool {
   one == other or not spelling.is_same_name(one, other)
 }
 
-pub fn parse(contents: [u8]) -> List<Axis> {
+pub fn parse(contents: [u8]) -> Drawing {
   // No two axes, and no two features on any axes, have names that differ only in case.
   claim if succeeds {
-    every axis in result, other_axis in result {
+    every axis in result.axes, other_axis in result.axes {
       is_consistent(axis.name, other_axis.name)
         and every feature in axis.features, other in other_axis.features {
           is_consistent(feature.name, other.name)
@@ -75,7 +79,17 @@ pub fn parse(contents: [u8]) -> List<Axis> {
     }
   }
 
-  draft.axes.map(axis => axis.finish(draft.holds))
+  Drawing { axes: draft.axes.map(axis => axis.finish(draft.holds)), warnings: draft.warnings() }
+}
+
+// A hold that was meant in inches is 25.4 times too fine in mm, and lets tight work through.
+fn Draft.warnings(self) -> List<Text> {
+  if @first_dimension_unit != :inch { return [] }
+  units_line = @first_units_line else panic("inches take a units line")
+  @holds.values().filter(hold => hold.line < units_line).map(hold => {
+    "line {hold.line}: this hold is read in mm, since no units line is above it, "
+      + "but the first dimension is in inches"
+  })
 }
 
 fn Draft.add_line(edit self, line: Int, text: Str) {
@@ -95,7 +109,10 @@ fn Draft.add_line(edit self, line: Int, text: Str) {
   }
 
   match parsed {
-    :units(unit) => @unit = unit
+    :units(unit) => {
+      @unit = unit
+      if @first_units_line is none { @first_units_line = line }
+    }
     :axis(name, edge) => {
       if @axes.first_where(axis => axis.name == name) is some(earlier) {
         fail Mistake { message: "axis {name} already began on line {earlier.line}" }
@@ -115,6 +132,7 @@ fn Draft.add_line(edit self, line: Int, text: Str) {
         fail Mistake { message: "expected 'axis NAME from EDGE' first" }
       }
 
+      if @first_dimension_unit is none { @first_dimension_unit = @unit }
       @axes[@axes.size - 1].add_dimension(line, from, to, distance)
     }
   }

@@ -9,7 +9,7 @@ test "each axis has its own features, with the reference edge first" {
     units inch
     axis Y from base
     base to hole 1 ±0
-    """)
+    """).axes
   expect axes.map(axis => axis.features.map(feature => feature.name))
     == [["left", "hole"], ["base", "hole"]]
 
@@ -36,13 +36,13 @@ test "the most specific hold wins, wherever its line is" {
     hold ±0.006 for edge
     axis Z from edge
     edge to c 1 ±1
-    """)
+    """).axes
   expect axes.map(axis => axis.features.map(feature => feature.hold / micrometer))
     == [[0, 10, 4], [0, 2, 4, 6], [0, 8]]
 }
 
 test "a file from Windows is read" {
-  expect parse("\u{feff}hold ±1\r\naxis X from a\r\na to b 1 ±1\r\n").size == 1
+  expect parse("\u{feff}hold ±1\r\naxis X from a\r\na to b 1 ±1\r\n").axes.size == 1
 }
 
 fn refusal(contents: [u8]) -> Text {
@@ -80,7 +80,7 @@ test "a unit lasts until the next one, even past a new axis" {
     units mm
     hold ±0.01 on Y
     edge to b 1.99..2.01
-    """)
+    """).axes
   expect axes.map(axis => axis.dimensions.map(dimension => dimension.limits.show()))
     == [["50.546 to 51.054"], ["50.546 to 51.054", "1.990 to 2.010"]]
   expect axes.map(axis => axis.features[1].hold / micrometer) == [508, 20]
@@ -93,7 +93,7 @@ test "of any set of holds that cover a feature, the most specific wins" {
   var lines = given.map(rank => "hold ±{rank + 1} {scopes[rank]}")
   lines.insert(each(0, 1), "axis X from edge\nedge to a 1 ±1")
   if each(false, true) { lines.reverse() }
-  expect parse(lines.join("\n"))[0].features[1].hold == (given[0] + 1) * 2000 * micrometer
+  expect parse(lines.join("\n")).axes[0].features[1].hold == (given[0] + 1) * 2000 * micrometer
 }
 
 test "a second hold is refused just when it covers exactly what an earlier one does" {
@@ -128,7 +128,7 @@ fn check_lookalikes(usual: Str, other: Str) {
       {names[6]} to c 1 ±1
       """
     if odd_place == lines_of_places.size {
-      expect parse(text).map(axis => axis.features.map(feature => feature.name))
+      expect parse(text).axes.map(axis => axis.features.map(feature => feature.name))
         == [["edge", usual, "b"], [usual, "c"]]
     } else {
       second = max(odd_place, 1)
@@ -164,7 +164,7 @@ test "no other way to type a letter makes a second name" {
 }
 
 test "names that differ in an accent are different" {
-  axes = parse("hold ±1\naxis X from cote\ncote to côte 1 ±1\ncôte to côté 1 ±1")
+  axes = parse("hold ±1\naxis X from cote\ncote to côte 1 ±1\ncôte to côté 1 ±1").axes
   expect axes[0].features.size == 3
 }
 
@@ -191,7 +191,8 @@ test "two features or two axes can't differ only in case, wherever they stand" {
     expect refusal(text)
       == "{before.count("\n") + 1}: {second.kind} {other} differs only in case from {one} on line 4"
   } else {
-    names = parse(text).flat_map(axis => [axis.name] + axis.features.map(feature => feature.name))
+    names =
+      parse(text).axes.flat_map(axis => [axis.name] + axis.features.map(feature => feature.name))
     expect names.has(one) and names.has(other)
   }
 }
@@ -274,7 +275,7 @@ test "a file is refused just when two names differ only in case" (words: List<(T
     }
   }
 
-  expect parse(with_features(names + ["end"]))[0].features.map(feature => feature.name)
+  expect parse(with_features(names + ["end"])).axes[0].features.map(feature => feature.name)
     == ["edge"] + Set.of(names).keys() + ["end"]
 }
 
@@ -381,7 +382,7 @@ test "every axis and dimension is read as it was written" (lines: List<Line>, fi
     }
   }
 
-  axes = parse(text.join("\n"))
+  axes = parse(text.join("\n")).axes
   expect axes.map(axis => as_said(axis)) == said
 
   // A name stands for one feature, and an axis has no feature that it doesn't name.

@@ -5,7 +5,7 @@ import io
 import system
 import ./conversion { Conversion }
 import ./drawing { Axis }
-import ./drawing_file { Invalid }
+import ./drawing_file { Drawing, Invalid }
 import ./judgement
 import ./part { Part }
 import ./readings_file
@@ -23,7 +23,7 @@ Options is cli.Cli { drawing as "DRAWING", parts as "--parts READINGS" }
 
 type Failure = refused(problems: List<Text>) | bad_input(Text) | write_failed(Text)
 
-fn read_axes(file: cli.File?) -> List<Axis> {
+fn read_drawing(file: cli.File?) -> Drawing {
   contents = io.reader_or_stdin(file?.path()).read_all() catch e { fail Failure.bad_input("{e}") }
   drawing_file.parse(contents) catch invalid { fail Failure.bad_input(describe(invalid)) }
 }
@@ -77,8 +77,8 @@ fn run(options: Options) -> u8 {
 
   // What's printed covers every axis that was read.
   claim if succeeds and options.parts is none {
-    any drawing_file.parse(_) returned axes {
-      convert_all(axes) returns all
+    any drawing_file.parse(_) returned parsed {
+      convert_all(parsed.axes) returns all
         and io.printed()
           == if options.csv { report.csv_text(all).bytes } else { report.text(all).bytes }
     }
@@ -88,10 +88,10 @@ fn run(options: Options) -> u8 {
 
   // With --parts, it covers every part that was read, against those same axes.
   claim if succeeds and options.parts is not none {
-    any drawing_file.parse(_) returned axes {
+    any drawing_file.parse(_) returned parsed {
       any readings_file.parse(_, given) returned parts {
-        given == axes
-          and convert_all(axes) returns all
+        given == parsed.axes
+          and convert_all(parsed.axes) returns all
           and io.printed()
             == (if options.csv {
               verdict_report.csv_text(judgement.judge_all(all, parts)).bytes
@@ -103,10 +103,10 @@ fn run(options: Options) -> u8 {
     }
   }
 
-  axes = read_axes(options.drawing)
+  Drawing { axes, warnings } = read_drawing(options.drawing)
   conversions = convert_all(axes)
-  for converted in conversions {
-    for warning in report.warnings(converted) { io.print_error("chaindim: warning: {warning}") }
+  for warning in warnings + conversions.flat_map(converted => report.warnings(converted)) {
+    io.print_error("chaindim: warning: {warning}")
   }
 
   readings = options.parts else {

@@ -322,7 +322,7 @@ test "a damaged drawing doesn't hang or crash the program" (position: u16, new_b
   if new_byte is some(byte) { input[index] = byte } else { input.truncate(index) }
   _ = tasks.isolated(
     limits: tasks.Limits { cpu: :total(1s), memory: 1 << 28 },
-    () => report.text(convert_all(drawing_file.parse(input))).size catch _ { 0 },
+    () => report.text(convert_all(drawing_file.parse(input).axes)).size catch _ { 0 },
   )
 }
 

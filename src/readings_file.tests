@@ -15,7 +15,7 @@ const plate = """
 const header = "part,axis,feature,measured_mm\n"
 
 fn parse_for_plate(contents: [u8]) -> List<Part> {
-  parse(contents, drawing_file.parse(plate) catch _ { panic("the plate is a valid drawing") })
+  parse(contents, drawing_file.parse(plate).axes catch _ { panic("the plate is a valid drawing") })
 }
 
 // Each part's name, and then its positions: left, hole and bore on X, and base, left and hole on Y.
