@@ -128,6 +128,26 @@ test "the largest sizes are converted exactly" with scenarios {
   })
 }
 
+test "a band is converted even if it's as wide as a long chain of the largest sizes"
+    with scenarios {
+  links = each(61, 62, 63, 200)
+  names: List<Text> = ["left"] + List.filled_by(links - 1, at => "f{at + 1}") + ["a"]
+  var input = "units inch\nhold ±0.001\naxis X from left\n"
+  var stdout = "axis,reference,feature,nominal_mm,low_mm,high_mm\r\n"
+  for at in 1..=links {
+    input.add("{names[at - 1]} to {names[at]} 92000000000 ±0.1\n")
+    mm = at * 2_336_800_000_000
+    stdout.add("X,left,{names[at]},{mm}.000,{mm}.000,{mm + 2}.540\r\n")
+  }
+
+  input.add("a to z 0 max\nleft to z 0 min\n")
+  stdout.add("X,left,z,,0.000,{links * 2_336_800_000_000}.000\r\n")
+  with_tool(() => {
+    expect run_command("--csv", input: input) == CommandResult { stdout }
+    expect run_command("", input: input).exit_code == 0
+  })
+}
+
 test "a problem on one axis means no limits on any" with scenarios {
   stderr = """
     axis Y: c has no chain of dimensions to base
