@@ -1,5 +1,6 @@
 // Compares conversions of small drawings with a slow model.
 import ./model { Drawn, Hold, count, tenth }
+import ./report
 import ./tightening
 
 fn check_against_model(drawn: [Drawn], holds: [Hold]) {
@@ -97,4 +98,25 @@ test "a cramped drawing is refused or converted as the model says" (seed: u64) {
   (drawn, holds) = model.cramped_drawing(seed)
   check_against_model(drawn, holds)
   check_against_model(model.with_mins_and_maxes(drawn, seed), holds)
+}
+
+// A chain can add up to far more than any one number. The last of these scales gives lengths that
+// would take a chain of over a million million of the largest numbers.
+test "a drawing that's converted still is, and is reported, at any scale" (seed: u64) {
+  (plain, holds) = model.roomy_drawing(seed)
+  var axis = model.sample_axis(model.with_mins_and_maxes(plain, seed), holds)
+  _ = convert(axis) catch _ { return }
+
+  scale = i128(1) << each(20, 40, 60, 80)
+  for edit dimension in axis.dimensions {
+    dimension.nominal = dimension.nominal.map(size => size * scale)
+    dimension.limits.low = dimension.limits.low.map(size => size * scale)
+    dimension.limits.high = dimension.limits.high.map(size => size * scale)
+  }
+
+  // It's proved that any limits which are returned are safe, and waste nothing.
+  converted = convert(axis)
+  expect converted.limits.any(limits => limits.band() >= scale * tenth)
+  expect report.csv_text([converted]).lines().size == count
+  expect report.text([converted]).contains(converted.accepted(axis.dimensions[0]).show())
 }
