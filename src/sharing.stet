@@ -11,6 +11,9 @@ import ./spans
 // Any feature but the reference edge, which is at 0 by definition.
 type Measured = Size where it != reference
 
+// A band can be as wide as a whole chain, which may have more micrometers than an Int can count.
+type Micrometers = i128 where it >= 0
+
 // Whether each band has only gained whole micrometers, and the reference edge's has gained none.
 pub spec fn is_widened(bands: [Length], earlier: [Length]) -> Bool {
   bands.size == earlier.size and every at, band in bands {
@@ -38,7 +41,8 @@ pub fn share(dimensions: [Dimension], narrowest: [Length]) -> List<Length> {
   claim every feature in 1..result.size { is_full(feature, dimensions, result) }
 
   var deal = Deal { bands: copy narrowest, lows: List.filled(narrowest.size, 0) }
-  var growing = List.filled_by(narrowest.size - 1, index => Measured(index + 1)), rounds: Size = 1
+  var growing = List.filled_by(narrowest.size - 1, index => Measured(index + 1))
+  var rounds: Micrometers = 1
   prove every feature in 1..narrowest.size { growing[feature - 1] == feature }
   while not growing.is_empty() {
     invariant is_widened(deal.bands, narrowest)
@@ -68,7 +72,7 @@ fn Deal.try_to_widen(
   edit self,
   dimensions: [Dimension],
   features: [Measured],
-  micrometers: Size,
+  micrometers: Micrometers,
 ) -> Bool {
   claim is_widened(@bands, old @bands)
   claim if not result and features.size == 1 and micrometers == 1 {
