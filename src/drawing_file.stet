@@ -118,6 +118,7 @@ fn Draft.add_line(edit self, line: Int, text: Str) {
         fail Mistake { message: "axis {name} already began on line {earlier.line}" }
       }
 
+      prove @has_named(:axis, name) and @has_named(:feature, edge)
       @axes.push(DraftAxis { line, name, features: Map.of_pairs([(edge, reference)]) })
     }
     :hold(scope, band) => {
@@ -132,8 +133,9 @@ fn Draft.add_line(edit self, line: Int, text: Str) {
         fail Mistake { message: "expected 'axis NAME from EDGE' first" }
       }
 
-      if @first_dimension_unit is none { @first_dimension_unit = @unit }
+      prove @has_named(:feature, from) and @has_named(:feature, to)
       @axes[@axes.size - 1].add_dimension(line, from, to, distance)
+      if @first_dimension_unit is none { @first_dimension_unit = @unit }
     }
   }
 }
@@ -165,6 +167,9 @@ fn Draft.check_case(edit self, line: Int, kind: Kind, name: Str) {
 }
 
 fn DraftAxis.add_dimension(edit self, line: Int, from: Str, to: Str, distance: Distance) {
+  claim @name == old @name
+  claim every name, _ in @features { (old @features).has(name) or name == from or name == to }
+
   if from == to {
     fail Mistake { message: "a dimension needs two different features" }
   }
