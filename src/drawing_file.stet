@@ -118,7 +118,6 @@ fn Draft.add_line(edit self, line: Int, text: Str) {
         fail Mistake { message: "axis {name} already began on line {earlier.line}" }
       }
 
-      prove @has_named(:axis, name) and @has_named(:feature, edge)
       @axes.push(DraftAxis { line, name, features: Map.of_pairs([(edge, reference)]) })
     }
     :hold(scope, band) => {
@@ -133,7 +132,6 @@ fn Draft.add_line(edit self, line: Int, text: Str) {
         fail Mistake { message: "expected 'axis NAME from EDGE' first" }
       }
 
-      prove @has_named(:feature, from) and @has_named(:feature, to)
       @axes[@axes.size - 1].add_dimension(line, from, to, distance)
       if @first_dimension_unit is none { @first_dimension_unit = @unit }
     }
