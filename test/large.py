@@ -111,7 +111,19 @@ def check(shape, pairs, deviations, write=with_tolerance):
     assert (refused.returncode, refused.stdout) == (1, "") and "conflict" in refused.stderr
 
 
+def check_widest_band():
+    """The last feature may be anywhere along a chain of the largest sizes."""
+    lines = ["units inch", "hold ±.001", "axis X from f0"]
+    lines += [f"f{start} to f{end} 92000000000 ±0.1" for start, end in chain]
+    lines += [f"f{COUNT - 1} to z 0 max", "f0 to z 0 min"]
+    table = run(lines, "--csv")
+    assert (table.returncode, table.stderr) == (0, ""), table.stderr
+    assert table.stdout.splitlines()[-1] == f"X,f0,z,,0.000,{len(chain) * 92000000000 * INCH}.000"
+    assert run(lines).returncode == 0
+
+
 for shape, pairs in SHAPES.items():
     check(shape, pairs, either_way)
 check("fan of oversize steps", SHAPES["fan"], oversize_steps)
 check("ring of mins and maxes", SHAPES["ring"], either_way, min_and_max)
+check_widest_band()
