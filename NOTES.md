@@ -2,15 +2,11 @@
 
 ## Open questions about the spec
 - Should more cells of several lines be refused? Ditto marks that pair up across different columns
-  can still join two rows, in a cell with too few commas to be refused, and then a part is lost. Under
-  `part,a,b,c,axis,feature,measured_mm`, the rows `p2,",",",X,hole,25` and `p3,x,",x,X,hole,20` are
-  one row, which gives `p2` the reading 20. The same can happen if a mark joins the header to a row.
-  For now they're accepted, as the owner's rule says. Refusing every line break in a cell would end it.
-- What nominal should a feature have if every chain to it runs through a `min` or a `max`, as with
-  `left to bore 49.9 min` and `left to bore 50.1 max`? Those play no part in nominal positions, but
-  safe limits exist, so rule 5 forbids refusing the drawing. For now it's converted, and the feature
-  has no nominal: the report says `none`, and the CSV's `nominal_mm` is empty. Can the inspection
-  system take an empty one?
+  can still join two rows, by a cell with too few commas to be refused. Under the header
+  `part,a,b,c,axis,feature,measured_mm`, the lines `p2,",",",X,hole,25` and `p3,x,",x,X,hole,20` are
+  one row, so `p2` passes with the reading 20, and `p3` is lost. Parts can also be lost if marks
+  join the header to a row. For now such files are accepted, since the owner has said that other
+  cells of several lines are. Refusing every line break in a cell would end it.
 
 ## Rules that must always hold
 1. A part that's within all the new limits meets every dimension of the drawing.
@@ -67,6 +63,9 @@
   limits.
 - A `min` or a `max` has no nominal size, so it never gets the warning about those. A loop of other
   dimensions gets it even if its features have no nominal position.
+- A feature whose every chain runs through a `min` or a `max` is given no nominal, since an invented
+  one would pass for the drawing's.
+- `units` lasts into the next axis.
 - A `max` doesn't stop at zero. So `a to b 0.5 max` accepts `b` anywhere before `a`.
 - A feature that could be any distance up or down the axis, as with only `left to bore 45 min`, is
   refused with exit code 1, since its band has no middle. Each side that's open is reported.
