@@ -159,8 +159,18 @@ test "every row that was typed is read, or the file is refused" {
   }
 
   // If marks join the lines two by two, end to start, that's a file of 11 columns and one row.
-  // Its cells hide no comma, so it has to be accepted. NOTES.md asks the owner about that.
+  // Its cells hide no comma, so it has to be accepted. README.md warns users of that.
   is_joined = [0, 1, 2, 3, 4, 5, 6, 7].filter(at => notes[at] == `"`) == [1, 2, 5, 6]
   parts: List<Int> = if is_joined { [2] } else { [1, 2, 3] }
   expect found == parts.map(at => "p{at}: 0.000 {at}.000 ? 0.000 ? ?")
+}
+
+// This is README.md's example of the limit. The file is valid CSV, and no cell could hide a row.
+test "ditto marks in several columns join two rows, and the first part gets the second's reading" {
+  lines = [
+    "part,by,date,probe,axis,feature,measured_mm",
+    `p2,",",",X,hole,25`,
+    `p3,",",",X,hole,20`,
+  ]
+  expect summary(lines.join("\n")) == ["p2: 0.000 20.000 ? 0.000 ? ?"]
 }
