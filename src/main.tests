@@ -1,19 +1,13 @@
 // These tests run the real main on a simulated machine.
 import tasks
 import server/scenarios { CommandResult, run_command, start_command }
-
-const plate = """
-  hold ±0.01
-  axis X from left
-  left to a 20 ±0.1
-  a to b 30 ±0.1
-  axis Y from base
-  base to a 10 +0.2 +0.1
-
-  """
+import ./samples {
+  block, gap, gap_axis, one_hole, plate, readings_header, shaft, table_header, verdicts_header,
+  wall,
+}
 
 fn with_tool(scene: fn()) {
-  scenarios.run(main, autostart: false, files: [("plate", plate)], scene)
+  scenarios.run(main, autostart: false, files: [("block", block)], scene)
 }
 
 test "a drawing gets a table for each axis, from a file or from standard input" with scenarios {
@@ -50,8 +44,8 @@ test "a drawing gets a table for each axis, from a file or from standard input" 
 
     """
   with_tool(() => {
-    expect run_command("plate") == CommandResult { stdout: expected }
-    expect run_command("", input: plate) == CommandResult { stdout: expected }
+    expect run_command("block") == CommandResult { stdout: expected }
+    expect run_command("", input: block) == CommandResult { stdout: expected }
   })
 }
 
@@ -98,15 +92,14 @@ test "limits from inches are rounded inward, and the report says so" with scenar
 
 test "--csv writes one table for all the axes" with scenarios {
   rows = [
-    "axis,reference,feature,nominal_mm,low_mm,high_mm",
     "X,left,a,20.000,19.950,20.050",
     "X,left,b,50.000,49.950,50.050",
     "Y,base,a,10.000,10.100,10.200",
     `Y,base,"Ø6,5",-3.000,-3.100,-2.900`,
   ]
   with_tool(() => {
-    expect run_command("--csv", input: plate + "Ø6,5 to base 3 ±0.1")
-      == CommandResult { stdout: rows.join("\r\n") + "\r\n" }
+    expect run_command("--csv", input: block + "Ø6,5 to base 3 ±0.1")
+      == CommandResult { stdout: table_header + rows.join("\r\n") + "\r\n" }
   })
 }
 
@@ -133,7 +126,7 @@ test "a band is converted even if it's as wide as a long chain of the largest si
   links = each(61, 62, 63, 200)
   names: List<Text> = ["left"] + List.filled_by(links - 1, at => "f{at + 1}") + ["a"]
   var input = "units inch\nhold ±0.001\naxis X from left\n"
-  var stdout = "axis,reference,feature,nominal_mm,low_mm,high_mm\r\n"
+  var stdout: Text = table_header
   for at in 1..=links {
     input.add("{names[at - 1]} to {names[at]} 92000000000 ±0.1\n")
     mm = at * 2_336_800_000_000
@@ -156,7 +149,7 @@ test "a problem on one axis means no limits on any" with scenarios {
 
     """
   with_tool(() => {
-    expect run_command(each("", "--csv"), input: plate + "c to d 1 ±1")
+    expect run_command(each("", "--csv"), input: block + "c to d 1 ±1")
       == CommandResult { exit_code: 1, stderr }
   })
 }
@@ -221,7 +214,7 @@ test "every axis's problems are reported, or else every axis gets a table" with 
 
 test "a loop whose nominal sizes don't add up is converted, with a warning" with scenarios {
   with_tool(() => {
-    outcome = run_command("", input: plate + "base to a 10.15 ±0.1")
+    outcome = run_command("", input: block + "base to a 10.15 ±0.1")
     expect outcome.exit_code == 0
     expect outcome.stderr
       == "chaindim: warning: line 7: base to a is nominally 10.150 mm, "
@@ -232,8 +225,7 @@ test "a loop whose nominal sizes don't add up is converted, with a warning" with
 test "every such loop gets its warning, and none is written into the CSV" with scenarios {
   loops = "e to a 1 ±1\ne to a 1.1 ±1\ne to a 0.9 ±1\n"
   input = "hold ±0.01\naxis X from e\n{loops}axis Y from e\n{loops}"
-  stdout = "axis,reference,feature,nominal_mm,low_mm,high_mm\r\n"
-    + "X,e,a,1.000,0.100,1.900\r\nY,e,a,1.000,0.100,1.900\r\n"
+  stdout = table_header + "X,e,a,1.000,0.100,1.900\r\nY,e,a,1.000,0.100,1.900\r\n"
   warnings = [(4, "1.100"), (5, "0.900"), (8, "1.100"), (9, "0.900")].map(((line, size)) => {
     "chaindim: warning: line {line}: e to a is nominally {size} mm, "
       + "but other dimensions make it 1.000 mm\n"
@@ -248,14 +240,14 @@ test "input that can't be read exits with 2" with scenarios {
   with_tool(() => {
     expect run_command("x")
       == CommandResult { exit_code: 2, stderr: "chaindim: \"x\": no such file or folder\n" }
-    expect run_command("", input: plate + "axis Z") == CommandResult {
+    expect run_command("", input: block + "axis Z") == CommandResult {
       exit_code: 2,
       stderr: "chaindim: line 7: expected 'axis NAME from EDGE'\n",
     }
 
     expect run_command("", input: "# nothing")
       == CommandResult { exit_code: 2, stderr: "chaindim: the drawing has no axis\n" }
-    expect run_command("plate --inch").exit_code == 2
+    expect run_command("block --inch").exit_code == 2
     expect run_command("--help").stdout.contains("usage")
   })
 }
@@ -308,7 +300,6 @@ test "a stray capital letter doesn't make a second feature or axis" with scenari
 }
 
 test "names keep their capitals and accents, and axis X may have a feature x" with scenarios {
-  header = "axis,reference,feature,nominal_mm,low_mm,high_mm\r\n"
   (dimensions, rows) = each(
     (
       "left to Hole 20 ±0.5\nleft to bore 50 ±0.5\nHole to bore 30 ±0.05\n",
@@ -322,7 +313,7 @@ test "names keep their capitals and accents, and axis X may have a feature x" wi
   )
   with_tool(() => {
     expect run_command("--csv", input: "hold ±0.01\naxis X from left\n{dimensions}")
-      == CommandResult { stdout: header + rows }
+      == CommandResult { stdout: table_header + rows }
   })
 }
 
@@ -337,7 +328,7 @@ test "a later hold doesn't replace one that the work is too tight for" with scen
 
 // Changes one byte of a valid drawing, or cuts the drawing off there.
 test "a damaged drawing doesn't hang or crash the program" (position: u16, new_byte: u8?) {
-  var input = copy plate.bytes
+  var input = copy block.bytes
   index = Int(position) % input.size
   if new_byte is some(byte) { input[index] = byte } else { input.truncate(index) }
   _ = tasks.isolated(
@@ -348,39 +339,11 @@ test "a damaged drawing doesn't hang or crash the program" (position: u16, new_b
 
 test "a reader that goes away ends the tool with 141" with scenarios {
   with_tool(() => {
-    process = start_command("plate")
+    process = start_command("block")
     process.close_output()
     expect process.wait_for_exit(1m) == 141
   })
 }
-
-const shaft = """
-  hold ±0.02
-  hold ±0.005 for bore
-  axis X from left
-  left to hole 20 ±0.1
-  hole to bore 30 ±0.05
-
-  """
-
-const two_axes = """
-  # A plate with two holes and a shoulder.
-  hold ±0.02
-  hold ±0.005 for bore
-
-  axis X from left
-  left to hole       20 ±0.1
-  hole to bore       30 ±0.05
-  bore to shoulder   15 +0.2 0
-
-  axis Y from base
-  base to hole       11.9..12.1
-  base to bore       12 ±0.1
-  hole to bore       0 ±0.03
-
-  """
-
-const columns = "part,axis,feature,measured_mm\n"
 
 // Judges the readings, against the drawing as a file and as standard input.
 fn expect_judged(drawing: Str, readings: Str, expected: CommandResult, options: Str = "") {
@@ -407,7 +370,7 @@ test "--parts gives each part a verdict, with its reasons" with scenarios {
     4 parts: 1 pass, 1 usable, 1 reject, 1 incomplete
 
     """
-  expect_judged(shaft, columns + rows, CommandResult { exit_code: 4, stdout })
+  expect_judged(shaft, readings_header + rows, CommandResult { exit_code: 4, stdout })
 }
 
 test "parts that are exactly on their limits are good, and exit with 0" with scenarios {
@@ -422,7 +385,7 @@ test "parts that are exactly on their limits are good, and exit with 0" with sce
     2 parts: 1 pass, 1 usable, 0 reject, 0 incomplete
 
     """
-  expect_judged(shaft, columns + rows, CommandResult { stdout })
+  expect_judged(shaft, readings_header + rows, CommandResult { stdout })
 }
 
 test "an inch drawing's own limits are used unrounded" with scenarios {
@@ -442,7 +405,7 @@ test "an inch drawing's own limits are used unrounded" with scenarios {
     3 parts: 1 pass, 1 usable, 1 reject, 0 incomplete
 
     """
-  expect_judged(drawing, columns + rows, CommandResult { exit_code: 4, stdout })
+  expect_judged(drawing, readings_header + rows, CommandResult { exit_code: 4, stdout })
 }
 
 test "a part's features are listed in the tables' order, and not its rows'" with scenarios {
@@ -459,7 +422,7 @@ test "a part's features are listed in the tables' order, and not its rows'" with
     1 part: 0 pass, 0 usable, 1 reject, 0 incomplete
 
     """
-  expect_judged(two_axes, columns + rows, CommandResult { exit_code: 4, stdout })
+  expect_judged(plate, readings_header + rows, CommandResult { exit_code: 4, stdout })
 }
 
 test "--parts with --csv writes a row for each part" with scenarios {
@@ -482,15 +445,15 @@ test "--parts with --csv writes a row for each part" with scenarios {
     `"65.1","shoulder",T1,X,9`,
     "",
   ]
-  stdout = "part,verdict,broken_lines\r\n{lot},reject,6 7 13\r\n10,incomplete,\r\n9,usable,\r\n"
-  expect_judged(two_axes, lines.join("\r\n"), CommandResult { exit_code: 4, stdout }, "--csv")
+  stdout = verdicts_header + "{lot},reject,6 7 13\r\n10,incomplete,\r\n9,usable,\r\n"
+  expect_judged(plate, lines.join("\r\n"), CommandResult { exit_code: 4, stdout }, "--csv")
 }
 
 test "the CSV gives a part's name as it was written" with scenarios {
   name = each(`"6"" shaft"`, "=1+1", "007", " вал ")
   rows = "{name},X,hole,20\n{name},X,bore,50"
-  stdout = "part,verdict,broken_lines\r\n{name},pass,\r\n"
-  expect_judged(shaft, columns + rows, CommandResult { stdout }, "--csv")
+  stdout = verdicts_header + "{name},pass,\r\n"
+  expect_judged(shaft, readings_header + rows, CommandResult { stdout }, "--csv")
 }
 
 test "the largest readings are judged exactly" with scenarios {
@@ -505,7 +468,7 @@ test "the largest readings are judged exactly" with scenarios {
 
     """
   rows = "p,X,hole,92000000000\np,X,bore,-92000000000"
-  expect_judged(shaft, columns + rows, CommandResult { exit_code: 4, stdout })
+  expect_judged(shaft, readings_header + rows, CommandResult { exit_code: 4, stdout })
 }
 
 test "a fault in the readings names the file, and no part is judged" with scenarios {
@@ -521,17 +484,20 @@ test "a fault in the readings names the file, and no part is judged" with scenar
     ),
   )
   stderr = "chaindim: readings.csv: {message}\n"
-  expect_judged(shaft, columns + rows, CommandResult { exit_code: 2, stderr }, each("", "--csv"))
+  expect_judged(
+    shaft,
+    readings_header + rows,
+    CommandResult { exit_code: 2, stderr },
+    each("", "--csv"),
+  )
 }
 
 test "readings that can't be read exit with 2" with scenarios {
   with_tool(() => {
-    expect run_command("--parts x plate")
+    expect run_command("--parts x block")
       == CommandResult { exit_code: 2, stderr: "chaindim: \"x\": no such file or folder\n" }
   })
 }
-
-const one_hole = "hold ±0.01\naxis X from left\nleft to hole 20 ±0.1\n"
 
 test "a second --parts is refused, however it's written" with scenarios {
   first = "--parts{each(" ", "=")}{each("morning.csv", "evening.csv", "missing.csv")}"
@@ -539,8 +505,8 @@ test "a second --parts is refused, however it's written" with scenarios {
   stderr = "chaindim: --parts was given twice (see --help)\n"
   with_tool(() => {
     scenarios.write_file("drawing.txt", one_hole)
-    scenarios.write_file("morning.csv", columns + "p1,X,hole,25\n")
-    scenarios.write_file("evening.csv", columns + "p2,X,hole,20\n")
+    scenarios.write_file("morning.csv", readings_header + "p1,X,hole,25\n")
+    scenarios.write_file("evening.csv", readings_header + "p2,X,hole,20\n")
     for line in ["{first} {second} drawing.txt", "{first} drawing.txt --csv {second}"] {
       expect run_command(line) == CommandResult { exit_code: 2, stderr }
     }
@@ -548,8 +514,8 @@ test "a second --parts is refused, however it's written" with scenarios {
 }
 
 test "a second --csv loses nothing, and is accepted" with scenarios {
-  stdout = "part,verdict,broken_lines\r\np,pass,\r\n"
-  expect_judged(one_hole, columns + "p,X,hole,20", CommandResult { stdout }, "--csv --csv")
+  stdout = verdicts_header + "p,pass,\r\n"
+  expect_judged(one_hole, readings_header + "p,X,hole,20", CommandResult { stdout }, "--csv --csv")
 }
 
 test "ditto marks can't hide a bad part" with scenarios {
@@ -572,7 +538,7 @@ test "a note may have several lines, or many commas" with scenarios {
     p2,X,hole,25,"probes 1, 2, 3, 4, 5"
 
     """
-  stdout = "part,verdict,broken_lines\r\np1,pass,\r\np2,reject,3\r\n"
+  stdout = verdicts_header + "p1,pass,\r\np2,reject,3\r\n"
   expect_judged(one_hole, readings, CommandResult { exit_code: 4, stdout }, "--csv")
 }
 
@@ -582,8 +548,8 @@ test "a drawing is refused as it is without --parts, whatever the readings" with
     (shaft + "axis Z", 2, "line 6"),
   )
   with_tool(() => {
-    scenarios.write_file("good", columns + "p1,X,hole,20\np1,X,bore,50\n")
-    outcome = run_command("--parts {each("good", "plate", "missing")}", input: input)
+    scenarios.write_file("good", readings_header + "p1,X,hole,20\np1,X,bore,50\n")
+    outcome = run_command("--parts {each("good", "block", "missing")}", input: input)
     expect outcome == run_command("", input: input)
     expect outcome.exit_code == exit_code and outcome.stdout == ""
     expect outcome.stderr.contains(reason)
@@ -596,25 +562,17 @@ test "a drawing's warnings are still given" with scenarios {
   stdout = "p: incomplete\n  bore on X has no reading\n\n"
     + "1 part: 0 pass, 0 usable, 0 reject, 1 incomplete\n"
   expected = CommandResult { exit_code: 4, stdout, stderr }
-  expect_judged(shaft + "left to hole 20.01 ±1", columns + "p,X,hole,20", expected)
+  expect_judged(shaft + "left to hole 20.01 ±1", readings_header + "p,X,hole,20", expected)
 }
 
 test "a reader of verdicts that goes away ends the tool with 141, and not 4" with scenarios {
   with_tool(() => {
-    scenarios.write_file("readings", columns + "p,X,a,99")
-    process = start_command("--parts readings plate")
+    scenarios.write_file("readings", readings_header + "p,X,a,99")
+    process = start_command("--parts readings block")
     process.close_output()
     expect process.wait_for_exit(1m) == 141
   })
 }
-
-const wall = """
-  hold ±0.02
-  axis X from left
-  left to hole 20 ±0.2
-  left to right 23.2 ±0.2
-
-  """
 
 test "a min tightens the limits on its one side" with scenarios {
   input = wall + "hole to right 3 min\n"
@@ -644,14 +602,7 @@ test "a min tightens the limits on its one side" with scenarios {
 }
 
 test "a max tightens the limits on its one side" with scenarios {
-  input = """
-    hold ±0.02
-    axis Z from face
-    face to step 10 ±0.1
-    face to groove 10.4 ±0.1
-    step to groove 0.5 max  # the gap
-
-    """
+  input = gap + "step to groove 0.5 max  # the gap\n"
   stdout = """
     Axis Z, in mm from face
 
@@ -725,8 +676,8 @@ test "a min is in the current unit" with scenarios {
     hole to right .125 min
 
     """
-  stdout = "axis,reference,feature,nominal_mm,low_mm,high_mm\r\n"
-    + "X,left,hole,25.400,25.146,25.527\r\nX,left,right,28.829,28.702,29.083\r\n"
+  stdout =
+    table_header + "X,left,hole,25.400,25.146,25.527\r\nX,left,right,28.829,28.702,29.083\r\n"
   with_tool(() => {
     expect run_command("--csv", input: input) == CommandResult { stdout }
   })
@@ -734,9 +685,7 @@ test "a min is in the current unit" with scenarios {
 
 test "a part is rejected if it breaks a min or a max, but not if it's exactly on one"
     with scenarios {
-  drawing = wall
-    + "hole to right 3 min\naxis Z from face\n"
-    + "face to step 10 ±0.1\nface to groove 10.4 ±0.1\nstep to groove 0.5 max\n"
+  drawing = wall + "hole to right 3 min\n" + gap_axis + "step to groove 0.5 max\n"
   rows = "p1,X,hole,20.1\np1,X,right,23.1\np1,Z,step,9.95\np1,Z,groove,10.45\n"
     + "p2,X,hole,19.8\np2,X,right,23.4\np2,Z,step,10.1\np2,Z,groove,10.3\n"
     + "p3,X,hole,20.2\np3,X,right,23.2\np3,Z,step,10\np3,Z,groove,10.5\n"
@@ -756,7 +705,7 @@ test "a part is rejected if it breaks a min or a max, but not if it's exactly on
     4 parts: 2 pass, 1 usable, 1 reject, 0 incomplete
 
     """
-  expect_judged(drawing, columns + rows, CommandResult { exit_code: 4, stdout })
+  expect_judged(drawing, readings_header + rows, CommandResult { exit_code: 4, stdout })
 }
 
 test "a min or a max that can't be kept, or can't be read, is refused" with scenarios {
@@ -808,14 +757,12 @@ test "a feature between a min and a max gets limits, but no nominal" with scenar
   })
 }
 
-const gap = "hold ±0.02\naxis Z from face\nface to step 10 ±0.1\nface to groove 10.4 ±0.1\n"
-
 test "a max that's the wrong way round gets a warning, and is taken as written" with scenarios {
   input = gap + "groove to step 0.5 max\n"
   stderr = "chaindim: warning: line 5: groove to step is at most -0.200 mm on accepted parts, "
     + "so the features of this max may be the wrong way round\n"
-  stdout = "axis,reference,feature,nominal_mm,low_mm,high_mm\r\n"
-    + "Z,face,step,10.000,9.900,10.100\r\nZ,face,groove,10.400,10.300,10.500\r\n"
+  stdout =
+    table_header + "Z,face,step,10.000,9.900,10.100\r\nZ,face,groove,10.400,10.300,10.500\r\n"
   with_tool(() => {
     expect run_command("--csv", input: input) == CommandResult { stdout, stderr }
     as_report = run_command("", input: input)
@@ -825,7 +772,7 @@ test "a max that's the wrong way round gets a warning, and is taken as written" 
 
   verdicts = "p1: pass\n\n1 part: 1 pass, 0 usable, 0 reject, 0 incomplete\n"
   rows = "p1,Z,step,9.9\np1,Z,groove,10.5\n"
-  expect_judged(input, columns + rows, CommandResult { stdout: verdicts, stderr })
+  expect_judged(input, readings_header + rows, CommandResult { stdout: verdicts, stderr })
 }
 
 test "a max gets its warning at a micrometer below zero, but not at zero" with scenarios {
@@ -846,8 +793,7 @@ fn hold_warning(line: Int) -> Text {
 
 test "a hold above units inch gets a warning, and is still read in mm" with scenarios {
   stderr = hold_warning(1)
-  stdout =
-    "axis,reference,feature,nominal_mm,low_mm,high_mm\r\nX,left,bore,25.400,25.395,25.405\r\n"
+  stdout = table_header + "X,left,bore,25.400,25.395,25.405\r\n"
   with_tool(() => {
     expect run_command("--csv", input: hold_above_inches) == CommandResult { stdout, stderr }
     as_stated = run_command("", input: "units mm\n" + hold_above_inches)
@@ -858,7 +804,7 @@ test "a hold above units inch gets a warning, and is still read in mm" with scen
 
   verdicts = "p: pass\n\n1 part: 1 pass, 0 usable, 0 reject, 0 incomplete\n"
   expected = CommandResult { stdout: verdicts, stderr }
-  expect_judged(hold_above_inches, columns + "p,X,bore,25.4", expected)
+  expect_judged(hold_above_inches, readings_header + "p,X,bore,25.4", expected)
 }
 
 test "warnings come in line order, and only if the drawing is converted" with scenarios {

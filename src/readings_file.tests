@@ -1,7 +1,8 @@
 import ./drawing_file
+import ./samples { readings_header }
 
 // `left` is the reference edge of X, and an ordinary feature on Y.
-const plate = """
+const bracket = """
   hold ±0.01
   axis X from left
   left to hole 20 ±0.1
@@ -12,15 +13,15 @@ const plate = """
   base to hole 2 ±0.1
   """
 
-const header = "part,axis,feature,measured_mm\n"
-
-fn parse_for_plate(contents: [u8]) -> List<Part> {
-  parse(contents, drawing_file.parse(plate).axes catch _ { panic("the plate is a valid drawing") })
+fn parse_for_bracket(contents: [u8]) -> List<Part> {
+  parse(contents, drawing_file.parse(bracket).axes catch _ {
+    panic("the bracket is a valid drawing")
+  })
 }
 
 // Each part's name, and then its positions: left, hole and bore on X, and base, left and hole on Y.
 fn summary(contents: [u8]) -> List<Text> {
-  parse_for_plate(contents).map(measured => {
+  parse_for_bracket(contents).map(measured => {
     positions = List.filled_by(6, at => measured.position(Place { axis: at / 3, feature: at % 3 }))
     shown = positions.map(position => position.map(known => length.show(known)) else "?")
     "{measured.name}: {shown.join(" ")}"
@@ -28,13 +29,16 @@ fn summary(contents: [u8]) -> List<Text> {
 }
 
 fn refusal(contents: [u8]) -> Text {
-  _ = parse_for_plate(contents) catch invalid { return "{invalid.line else 0}: {invalid.message}" }
+  _ = parse_for_bracket(contents) catch invalid {
+    return "{invalid.line else 0}: {invalid.message}"
+  }
+
   "accepted"
 }
 
 test "rows come in any order, and are in millimeters whatever the drawing's unit" {
   rows = "b,Y,hole,2\na,X,bore,+50.00000001\nb,X,hole,-.5\na,Y,left,25.\n"
-  expect summary(header + rows)
+  expect summary(readings_header + rows)
     == ["b: 0.000 -0.500 ? 0.000 ? 2.000", "a: 0.000 ? 50.00000001 0.000 25.000 ?"]
 }
 
@@ -51,17 +55,17 @@ test "quotes, either line ending, empty lines and a byte order mark are understo
 
 test "parts' names are matched exactly" {
   names: List<Text> = ["p1", "P1", "p1 ", " ", "1", "01", "é", "e\u{301}", "# 1"]
-  contents = header + names.map(name => "{name},X,hole,20\n").join("")
-  expect parse_for_plate(contents).map(measured => measured.name) == names
+  contents = readings_header + names.map(name => "{name},X,hole,20\n").join("")
+  expect parse_for_bracket(contents).map(measured => measured.name) == names
 }
 
 test "an empty reading, or one of a reference edge, still makes a part" {
   row = each("hole,", `hole,""`, "left,", "left,0", "left,-0.000", "left,+.0")
-  expect summary("{header}p,X,{row}") == ["p: 0.000 ? ? 0.000 ? ?"]
+  expect summary("{readings_header}p,X,{row}") == ["p: 0.000 ? ? 0.000 ? ?"]
 }
 
 test "a file with no parts is refused" {
-  expect refusal(each("", "\u{feff}", "\n\r\n", header, "{header}\n\n"))
+  expect refusal(each("", "\u{feff}", "\n\r\n", readings_header, "{readings_header}\n\n"))
     == "0: the file has no parts"
 }
 
@@ -71,7 +75,7 @@ test "a header has each of the four columns once" {
   others = columns.filter(one => one != column).join(",")
   expect refusal("\n{others}{each("", ", {column}", ",{column.upper_ascii()}")}\n")
     == "2: the header lacks the column {column}"
-  expect refusal("{column},{header}") == "1: the header repeats the column {column}"
+  expect refusal("{column},{readings_header}") == "1: the header repeats the column {column}"
 }
 
 test "a row that's at fault is refused with its line" {
@@ -92,29 +96,30 @@ test "a row that's at fault is refused with its line" {
     ("p,X,left,0.00000001", "left is the reference edge of X, so its reading can only be 0"),
     ("p,Y,base,-1", "base is the reference edge of Y, so its reading can only be 0"),
   )
-  expect refusal("{header}q,X,hole,20\n\n{row}\nr,X,hole,20\n") == "4: {message}"
+  expect refusal("{readings_header}q,X,hole,20\n\n{row}\nr,X,hole,20\n") == "4: {message}"
 }
 
 test "a part's name has no control character" {
   char = each("\t", "\n", "\r", "\u{0}", "\u{1b}", "\u{7f}", "\u{85}", "\u{2028}", "\u{202e}")
-  expect refusal("{header}\"p{char}1\",X,hole,20") == "2: the part's name has a control character"
+  expect refusal("{readings_header}\"p{char}1\",X,hole,20")
+    == "2: the part's name has a control character"
 }
 
 test "a bad number is refused, and never rounded" {
   number = each(" ", " 20", "20 ", "20,5", "2e1", "20mm", "-", "NaN", "0.000000001", "99999999999")
-  expect refusal("{header}p,X,{each("hole", "left")},\"{number}\"")
+  expect refusal("{readings_header}p,X,{each("hole", "left")},\"{number}\"")
     == "2: expected a number up to 92 billion with at most 8 decimal places, not '{number}'"
 }
 
 test "a second row for a feature is refused with both lines, even if it's equal or empty" {
   feature = each("hole", "left")
   rows = "p,X,{feature},{each("0", "")}\np,Y,{feature},0\nq,X,{feature},0\n"
-  expect refusal("{header}{rows}p,X,{feature},{each("0", "")}")
+  expect refusal("{readings_header}{rows}p,X,{feature},{each("0", "")}")
     == "5: line 2 already gives {feature} on X for part p"
 }
 
 test "lines inside a quoted cell are counted" {
-  expect refusal("note,{header}\"a\r\nb\",p,X,hole,1\n\"c\nd\",p,X,hole,1")
+  expect refusal("note,{readings_header}\"a\r\nb\",p,X,hole,1\n\"c\nd\",p,X,hole,1")
     == "4: line 2 already gives hole on X for part p"
 }
 
@@ -123,7 +128,11 @@ test "a cell is refused just when it has a line break and enough commas for a ro
   line_break = each("", "\n", "\r\n", "\r")
   cell = "\"a{each("{line_break}{",".repeat(commas)}", "{",".repeat(commas)}{line_break}")}b\""
   padding = ",".repeat(columns - 4)
-  var lines: List<Text> = [header.trim() + padding, "p,X,hole,1{padding}", "q,X,hole,1{padding}"]
+  var lines: List<Text> = [
+    readings_header.trim() + padding,
+    "p,X,hole,1{padding}",
+    "q,X,hole,1{padding}",
+  ]
   at = each(0..3)
   lines[at].add(cell)
   expect refusal(lines.join("\n"))
@@ -136,22 +145,23 @@ test "a cell is refused just when it has a line break and enough commas for a ro
 }
 
 test "bytes that aren't UTF-8 are refused with their line" {
-  expect refusal(concat([header, "\np", [0xe9], ",X,hole,20\n"])) == "3: the line isn't UTF-8 text"
+  expect refusal(concat([readings_header, "\np", [0xe9], ",X,hole,20\n"]))
+    == "3: the line isn't UTF-8 text"
 }
 
 // Changes one byte of a valid file, or cuts the file off there.
 test "a damaged file is read or refused" (position: u16, new_byte: u8?) {
-  var contents = copy "{header}\"p, 1\",X,hole,-20.5\r\n\né,Y,base,0\n".bytes
+  var contents = copy "{readings_header}\"p, 1\",X,hole,-20.5\r\n\né,Y,base,0\n".bytes
   index = Int(position) % contents.size
   if new_byte is some(byte) { contents[index] = byte } else { contents.truncate(index) }
-  expect 1 <= (parse_for_plate(contents).size catch _ { 1 }) <= 2
+  expect 1 <= (parse_for_bracket(contents).size catch _ { 1 }) <= 2
 }
 
 // The header and three rows each have a note at both ends, and any of those may be a ditto mark.
 test "every row that was typed is read, or the file is refused" {
   usual = each("", "burr", `"1, 2, 3, 4, 5, 6, 7"`, "\"burr, dent\ncleaned\"")
   notes = List.filled_by(8, _ => if each(false, true) { `"` } else { usual })
-  rows = [header.trim(), "p1,X,hole,1", "p2,X,hole,2", "p3,X,hole,3"]
+  rows = [readings_header.trim(), "p1,X,hole,1", "p2,X,hole,2", "p3,X,hole,3"]
   lines = List.filled_by(4, at => "{notes[2 * at]},{rows[at]},{notes[2 * at + 1]}")
   found = summary(lines.join(each("\n", "\r\n"))) catch _ {
     expect notes.has(`"`)

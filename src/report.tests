@@ -1,5 +1,6 @@
 // Checks every line that's printed for generated drawings. conversion.tests checks their limits.
 import ./model { Drawn, Hold, count, mm, tenth }
+import ./samples { table_header }
 
 // A drawing that was converted, with its limits in tenths of a micrometer.
 data Sample {
@@ -11,7 +12,7 @@ data Sample {
 }
 
 // Each seed gives an axis without mins and maxes and one with them, unless they're refused.
-fn samples(seeds: [u64]) -> List<Sample> {
+fn converted_axes(seeds: [u64]) -> List<Sample> {
   var found = List<Sample>()
   for seed in seeds {
     (plain, holds) = model.roomy_drawing(seed)
@@ -120,7 +121,7 @@ fn Sample.share_lines(self) -> List<Text> {
 }
 
 test "the report has every axis, with every limit and its cause" (seeds: [u64; 3]) {
-  axes = samples(seeds)
+  axes = converted_axes(seeds)
   var expected = List<Text>()
   for at, sample in axes {
     expected.push("Axis X{at}, in mm from f0")
@@ -131,8 +132,8 @@ test "the report has every axis, with every limit and its cause" (seeds: [u64; 3
 }
 
 test "the CSV has every feature of every axis" (seeds: [u64; 3]) {
-  axes = samples(seeds)
-  var expected = "axis,reference,feature,nominal_mm,low_mm,high_mm\r\n"
+  axes = converted_axes(seeds)
+  var expected: Text = table_header
   for axis, sample in axes {
     for at in 1..count {
       nominal = model.nominal_position(sample.drawn, at).map(known => mm(known)) else ""
@@ -146,7 +147,7 @@ test "the CSV has every feature of every axis" (seeds: [u64; 3]) {
 
 // The model's nominal sizes always add up, so there's nothing else to warn of.
 test "a max is warned of just when every accepted part has it backwards" (seeds: [u64; 3]) {
-  for sample in samples(seeds) {
+  for sample in converted_axes(seeds) {
     var expected = List<Text>()
     for line, one in sample.drawn {
       greatest = sample.highs[one.to] - sample.lows[one.from]
