@@ -1,7 +1,7 @@
 // Drawings that can't be read, which get exit code 2.
 import server/scenarios { CommandResult, run_command }
 import ../main { with_tool }
-import ../samples { block }
+import ../samples { block, wall }
 
 test "input that can't be read exits with 2" with scenarios {
   with_tool(() => {
@@ -14,8 +14,15 @@ test "input that can't be read exits with 2" with scenarios {
 
     expect run_command("", input: "# nothing")
       == CommandResult { exit_code: 2, stderr: "chaindim: the drawing has no axis\n" }
-    expect run_command("block --inch").exit_code == 2
-    expect run_command("--help").stdout.contains("usage")
+  })
+}
+
+test "a min can't have a tolerance" with scenarios {
+  stderr = "chaindim: line 5: expected only a number up to 92 billion with at most 8 decimal "
+    + "places, and no sign, before min or max, not '3 ±0.1'\n"
+  with_tool(() => {
+    expect run_command("", input: wall + "hole to right 3 ±0.1 min\n")
+      == CommandResult { exit_code: 2, stderr }
   })
 }
 

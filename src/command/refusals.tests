@@ -74,7 +74,7 @@ test "every axis's problems are reported, or else every axis gets a table" with 
   })
 }
 
-test "a min or a max that can't be kept, or can't be read, is refused" with scenarios {
+test "a min or a max that can't be kept is refused" with scenarios {
   conflict = """
     axis X: these dimensions conflict, by 0.400 mm at best
       line 3: left to hole is at least 19.800
@@ -92,15 +92,11 @@ test "a min or a max that can't be kept, or can't be read, is refused" with scen
     chaindim: 1 problem, so no limits were written
 
     """
-  unreadable = "chaindim: line 5: expected only a number up to 92 billion with at most 8 decimal "
-    + "places, and no sign, before min or max, not '3 ±0.1'\n"
   with_tool(() => {
     expect run_command("", input: wall + "hole to right 4 min\n")
       == CommandResult { exit_code: 1, stderr: conflict }
     expect run_command("", input: wall + "hole to right 2.85 max\n")
       == CommandResult { exit_code: 1, stderr: too_tight }
-    expect run_command("", input: wall + "hole to right 3 ±0.1 min\n")
-      == CommandResult { exit_code: 2, stderr: unreadable }
   })
 }
 
