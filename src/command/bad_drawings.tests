@@ -41,6 +41,22 @@ test "a name with a hidden character in it doesn't become a second feature" with
   })
 }
 
+test "a name with a ligature in it doesn't become a second feature" with scenarios {
+  input = """
+    hold ±0.01
+    axis X from left
+    left to fillet 20 ±0.5
+    left to bore 50 ±0.5
+    \u{fb01}llet to bore 30 ±0.05
+
+    """
+  stderr = "chaindim: line 5: \u{fb01}llet looks like fillet on line 3, "
+    + "but is typed with other characters\n"
+  with_tool(() => {
+    expect run_command("", input: input) == CommandResult { exit_code: 2, stderr }
+  })
+}
+
 test "a stray capital letter doesn't make a second feature or axis" with scenarios {
   (options, input, message) = each(
     (

@@ -31,7 +31,13 @@ test "a fault in the readings names the file, and no part is judged" with scenar
   )
 }
 
-test "ditto marks can't hide a bad part" with scenarios {
+test "a header that lacks a column is refused with its line" with scenarios {
+  readings = "part,axis,feature,measured\np1,X,hole,20\n"
+  stderr = "chaindim: readings.csv: line 1: the header lacks the column measured_mm\n"
+  expect_judged(one_hole, readings, CommandResult { exit_code: 2, stderr })
+}
+
+test "ditto marks in one column can't hide a bad part" with scenarios {
   readings = each(
     "part,note,axis,feature,measured_mm\np1,new probe,X,hole,20\n"
       + "p2,\",X,hole,25\np3,\",X,hole,20\n",

@@ -121,3 +121,12 @@ test "a feature between a min and a max gets limits, but no nominal" with scenar
     expect run_command("--csv", input: input).stdout.ends_with("\nX,left,bore,,21.200,22.000\r\n")
   })
 }
+
+test "two mins from either side are enough to limit a feature" with scenarios {
+  input = "hold ±0.02\naxis X from left\nleft to right 23.2 ±0.2\n"
+    + "left to bore 21.2 min\nbore to right 1 min\n"
+  stdout = table_header + "X,left,right,23.200,23.000,23.400\r\nX,left,bore,,21.200,22.000\r\n"
+  with_tool(() => {
+    expect run_command("--csv", input: input) == CommandResult { stdout }
+  })
+}

@@ -1,18 +1,21 @@
 // Drawings that can have no limits, which get exit code 1.
 import server/scenarios { CommandResult, run_command }
 import ../main { with_tool }
-import ../samples { block, readings_header, shaft, wall }
+import ../samples { block, one_hole, readings_header, shaft, wall }
 
 test "a problem on one axis means no limits on any" with scenarios {
+  (input, first, second) = each(
+    (block + "c to d 1 ±1", "c", "d"),
+    (one_hole + "axis Y from base\nbase to hole 12 ±0.1\nslot to pin 5 ±0.1\n", "slot", "pin"),
+  )
   stderr = """
-    axis Y: c has no chain of dimensions to base
-    axis Y: d has no chain of dimensions to base
+    axis Y: {first} has no chain of dimensions to base
+    axis Y: {second} has no chain of dimensions to base
     chaindim: 2 problems, so no limits were written
 
     """
   with_tool(() => {
-    expect run_command(each("", "--csv"), input: block + "c to d 1 ±1")
-      == CommandResult { exit_code: 1, stderr }
+    expect run_command(each("", "--csv"), input: input) == CommandResult { exit_code: 1, stderr }
   })
 }
 
@@ -101,10 +104,11 @@ test "a min or a max that can't be kept is refused" with scenarios {
 }
 
 test "a feature that has only a min is refused, and gets no made-up limit" with scenarios {
+  others = each(wall, "hold ±0.02\naxis X from left\nleft to hole 20 ±0.2\n")
   stderr = "axis X: bore has no chain of dimensions to left that limits how high it may be\n"
     + "chaindim: 1 problem, so no limits were written\n"
   with_tool(() => {
-    expect run_command(each("", "--csv"), input: wall + "left to bore 49.9 min")
+    expect run_command(each("", "--csv"), input: others + "left to bore 49.9 min")
       == CommandResult { exit_code: 1, stderr }
   })
 }

@@ -83,6 +83,99 @@ test "limits from inches are rounded inward, and the report says so" with scenar
   })
 }
 
+test "inch limits are rounded inward on both sides of the reference edge" with scenarios {
+  input = """
+    units inch
+    hold ±.0002
+    axis Z from face
+    face to step 1 +.002 +.001
+    nose to face .5 +/-.001
+
+    """
+  stdout = """
+    Axis Z, in mm from face
+
+    Feature  Nominal      Low     High   Band  Shop holds
+    step      25.400   25.426   25.450  0.024     0.01016  (nominal is outside the limits)
+    nose     -12.700  -12.725  -12.675  0.050     0.01016
+
+    Tighter than the drawing:
+    step, which the drawing allows from 25.4254 to 25.4508
+      low is up 0.0006: rounded inward to a whole micrometer
+      high is down 0.0008: rounded inward to a whole micrometer
+    nose, which the drawing allows from -12.7254 to -12.6746
+      low is up 0.0004: rounded inward to a whole micrometer
+      high is down 0.0004: rounded inward to a whole micrometer
+
+    How each tolerance is divided:
+    Line  Dimension                Drawing    Accepted parts         Shares  Unused
+       4  face to step  25.4254 to 25.4508  25.426 to 25.450  0.000 + 0.024  0.0014
+       5  nose to face  12.6746 to 12.7254  12.675 to 12.725  0.050 + 0.000  0.0008
+
+    """
+  with_tool(() => {
+    expect run_command("", input: input) == CommandResult { stdout }
+  })
+}
+
+test "each feature shows the hold that covers it most closely" with scenarios {
+  input = """
+    hold ±0.04
+    hold ±0.03 on Y
+    hold ±0.02 for bore
+    hold ±0.01 for bore on Z
+    axis X from left
+    left to hole 20 ±0.1
+    units inch
+    axis Y from base
+    base to hole 1 ±.005
+    base to bore 2 ±.005
+    axis Z from face
+    face to bore 0.495..0.505
+
+    """
+  stdout = """
+    Axis X, in mm from left
+
+    Feature  Nominal     Low    High   Band  Shop holds
+    hole      20.000  19.900  20.100  0.200       0.080
+
+    No limit is tighter than the drawing.
+
+    How each tolerance is divided:
+    Line  Dimension              Drawing    Accepted parts         Shares  Unused
+       6  left to hole  19.900 to 20.100  19.900 to 20.100  0.000 + 0.200   0.000
+
+    Axis Y, in mm from base
+
+    Feature  Nominal     Low    High   Band  Shop holds
+    hole      25.400  25.273  25.527  0.254       0.060
+    bore      50.800  50.673  50.927  0.254       0.040
+
+    No limit is tighter than the drawing.
+
+    How each tolerance is divided:
+    Line  Dimension              Drawing    Accepted parts         Shares  Unused
+       9  base to hole  25.273 to 25.527  25.273 to 25.527  0.000 + 0.254   0.000
+      10  base to bore  50.673 to 50.927  50.673 to 50.927  0.000 + 0.254   0.000
+
+    Axis Z, in mm from face
+
+    Feature  Nominal     Low    High   Band  Shop holds
+    bore      12.700  12.573  12.827  0.254       0.020
+
+    No limit is tighter than the drawing.
+
+    How each tolerance is divided:
+    Line  Dimension              Drawing    Accepted parts         Shares  Unused
+      12  face to bore  12.573 to 12.827  12.573 to 12.827  0.000 + 0.254   0.000
+
+    """
+  with_tool(() => {
+    expect run_command("", input: input) == CommandResult { stdout }
+  })
+}
+
 test "--csv writes one table for all the axes" with scenarios {
   rows = [
     "X,left,a,20.000,19.950,20.050",

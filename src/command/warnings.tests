@@ -13,7 +13,18 @@ test "a loop whose nominal sizes don't add up is converted, with a warning" with
   })
 }
 
-test "every such loop gets its warning, and none is written into the CSV" with scenarios {
+test "the warning is for the dimension that's on no shortest chain" with scenarios {
+  input = "hold ±0.01\naxis X from left\nleft to a 20 ±0.1\na to b 30 ±0.1\nleft to b 50.2 ±0.1\n"
+  stdout = table_header + "X,left,a,20.000,20.050,20.100\r\nX,left,b,50.200,50.100,50.150\r\n"
+  stderr = "chaindim: warning: line 4: a to b is nominally 30.000 mm, "
+    + "but other dimensions make it 30.200 mm\n"
+  with_tool(() => {
+    expect run_command("--csv", input: input) == CommandResult { stdout, stderr }
+  })
+}
+
+test "every loop that doesn't add up gets its warning, and none is written into the CSV"
+    with scenarios {
   loops = "e to a 1 ±1\ne to a 1.1 ±1\ne to a 0.9 ±1\n"
   input = "hold ±0.01\naxis X from e\n{loops}axis Y from e\n{loops}"
   stdout = table_header + "X,e,a,1.000,0.100,1.900\r\nY,e,a,1.000,0.100,1.900\r\n"
