@@ -1,13 +1,11 @@
 // Reads a drawing file into its axes, and gives each feature the band that the shop can hold.
 import ./drawing { Axis, Dimension, Feature, reference }
+import ./input_error { Invalid, Mistake }
 import ./length { Length, Unit }
 import ./spelling
-import ./statement { Distance, Kind, Mistake, Scope, Statement }
+import ./statement { Distance, Kind, Scope, Statement }
 
 pub data Drawing { axes: List<Axis>, warnings: List<Text> }
-
-// `line` is none if the file as a whole is at fault.
-pub data Invalid { line: Int?, message: Text }
 
 type Hold { line: Int, band: Length }
 

@@ -1,4 +1,5 @@
 import unicode
+import ./input_error { refusal }
 import ./length { Bounds, micrometer }
 
 test "each axis has its own features, with the reference edge first" {
@@ -45,27 +46,23 @@ test "a file from Windows is read" {
   expect parse("\u{feff}hold ±1\r\naxis X from a\r\na to b 1 ±1\r\n").axes.size == 1
 }
 
-fn refusal(contents: [u8]) -> Text {
-  _ = parse(contents) catch invalid { return "{invalid.line else 0}: {invalid.message}" }
-  "accepted"
-}
-
 test "a mistake is reported with its line" {
   good = "hold ±1\naxis X from a\na to b 1 ±1\n"
-  expect refusal(good + "b to b 1 ±1") == "4: a dimension needs two different features"
-  expect refusal(good + "axis X from b") == "4: axis X already began on line 2"
-  expect refusal(good + "axis Y from b") == "4: axis Y has no dimensions"
-  expect refusal(good + "\nhold ±2") == "5: line 1 already gives this hold"
-  expect refusal(good + "hold ±2 " + each("for c", "on Y", "for b on Y", "for x", "on B"))
+  expect refusal(parse, good + "b to b 1 ±1") == "4: a dimension needs two different features"
+  expect refusal(parse, good + "axis X from b") == "4: axis X already began on line 2"
+  expect refusal(parse, good + "axis Y from b") == "4: axis Y has no dimensions"
+  expect refusal(parse, good + "\nhold ±2") == "5: line 1 already gives this hold"
+  expect refusal(parse, good + "hold ±2 " + each("for c", "on Y", "for b on Y", "for x", "on B"))
     == "4: the drawing has no such feature or axis"
-  expect refusal(good + "hold ±2 for B") == "4: feature B differs only in case from b on line 3"
-  expect refusal("a to b 1 ±1") == "1: expected 'axis NAME from EDGE' first"
-  expect refusal("") == "0: the drawing has no axis"
-  expect refusal([0xb1]) == "0: the drawing isn't UTF-8 text"
+  expect refusal(parse, good + "hold ±2 for B")
+    == "4: feature B differs only in case from b on line 3"
+  expect refusal(parse, "a to b 1 ±1") == "1: expected 'axis NAME from EDGE' first"
+  expect refusal(parse, "") == "0: the drawing has no axis"
+  expect refusal(parse, [0xb1]) == "0: the drawing isn't UTF-8 text"
 }
 
 test "what the shop can hold is never guessed" {
-  expect refusal("axis X from a\na to b 1 ±1")
+  expect refusal(parse, "axis X from a\na to b 1 ±1")
     == "1: no line such as 'hold ±0.01' says what the shop can hold for b on X"
 }
 
@@ -105,7 +102,7 @@ test "a second hold is refused just when it covers exactly what an earlier one d
     + "hold ±{each(1, 2, 3)} {second}\n"
     + (if before.contains(axes) { "" } else { axes })
     + (if first == "" or second == "" { "" } else { "hold ±1" })
-  expect refusal(text)
+  expect refusal(parse, text)
     == if first == second {
       "{before.count("\n") + 1}: line 1 already gives this hold"
     } else {
@@ -132,7 +129,7 @@ fn check_lookalikes(usual: Str, other: Str) {
         == [["edge", usual, "b"], [usual, "c"]]
     } else {
       second = max(odd_place, 1)
-      expect refusal(text)
+      expect refusal(parse, text)
         == "{lines_of_places[second]}: {names[second]} looks like {names[0]} on line 2, "
           + "but is typed with other characters"
     }
@@ -188,7 +185,7 @@ test "two features or two axes can't differ only in case, wherever they stand" {
     + each("\n", "\naxis W from c\nc to b 1 ±1\n")
   text = before + second.lines.replace("AXIS", "Z").replace("NAME", other)
   if first.kind == second.kind {
-    expect refusal(text)
+    expect refusal(parse, text)
       == "{before.count("\n") + 1}: {second.kind} {other} differs only in case from {one} on line 4"
   } else {
     names =
@@ -203,7 +200,7 @@ fn with_features(names: [Text]) -> Text {
 }
 
 fn check_case_clash(one: Str, other: Str) {
-  expect refusal(with_features([one, other]))
+  expect refusal(parse, with_features([one, other]))
     == "4: feature {other} differs only in case from {one} on line 3"
 }
 
@@ -267,7 +264,7 @@ test "a file is refused just when two names differ only in case" (words: List<(T
       if names[earlier_at] != names[at]
           and word.0.could_be(earlier.0)
           and word.1.could_be(earlier.1) {
-        expect refusal(with_features(names))
+        expect refusal(parse, with_features(names))
           == "{at + 3}: feature {names[at]} differs only in case from {names[earlier_at]} "
             + "on line {earlier_at + 3}"
         return
@@ -281,10 +278,10 @@ test "a file is refused just when two names differ only in case" (words: List<(T
 
 test "an I with a dot and one without are different letters" {
   (one, other) = each(("kir", "kır"), ("KİR", "KIR"), ("KİR", "kır"))
-  expect refusal(with_features([one, other])) == "accepted"
+  expect refusal(parse, with_features([one, other])) == "accepted"
 
   // This one is a second spelling of only the later name.
-  expect refusal(with_features(["kır", "kir", "KİR"]))
+  expect refusal(parse, with_features(["kır", "kir", "KİR"]))
     == "5: feature KİR differs only in case from kir on line 4"
 }
 

@@ -5,7 +5,7 @@ import io
 import system
 import ./conversion { Conversion }
 import ./drawing { Axis }
-import ./drawing_file { Drawing, Invalid }
+import ./drawing_file { Drawing }
 import ./judgement
 import ./part { Part }
 import ./readings_file
@@ -25,19 +25,14 @@ type Failure = refused(problems: List<Text>) | bad_input(Text) | write_failed(Te
 
 fn read_drawing(file: cli.File?) -> Drawing {
   contents = io.reader_or_stdin(file?.path()).read_all() catch e { fail Failure.bad_input("{e}") }
-  drawing_file.parse(contents) catch invalid { fail Failure.bad_input(describe(invalid)) }
+  drawing_file.parse(contents) catch invalid { fail Failure.bad_input(invalid.describe()) }
 }
 
 fn read_parts(file: cli.File, axes: [Axis]) -> List<Part> {
   contents = io.reader(file.path()).read_all() catch e { fail Failure.bad_input("{e}") }
   readings_file.parse(contents, axes) catch invalid {
-    fail Failure.bad_input("{file.text()}: {describe(invalid)}")
+    fail Failure.bad_input("{file.text()}: {invalid.describe()}")
   }
-}
-
-fn describe(invalid: Invalid) -> Text {
-  place = if invalid.line is some(line) { "line {line}: " } else { "" }
-  "{place}{invalid.message}"
 }
 
 // A problem on one axis refuses them all, since a table with a gap in it could accept a bad part.

@@ -1,10 +1,9 @@
 // Reads a CSV file of measurements into its parts.
 import csv
 import ./drawing { Axis, reference }
-import ./drawing_file { Invalid }
+import ./input_error { Invalid, Mistake, expected }
 import ./length { Length }
 import ./part { Part, Place, Reading }
-import ./statement { Mistake }
 
 // Where the four columns are in a row, and how many columns there are in all.
 type Header { part: Size, axis: Size, feature: Size, measured: Size, size: Size }
@@ -182,7 +181,6 @@ fn Row.place(self, places: Places) -> Place {
 // Returns none for an empty cell.
 fn parse_position(cell: Str) -> Length? {
   if cell.is_empty() { return none }
-  position = length.read_signed(cell, :mm)
-    else fail Mistake { message: "expected {length.number_form}, not '{cell}'" }
+  position = length.read_signed(cell, :mm) else fail expected("{length.number_form}, not '{cell}'")
   position
 }

@@ -1,4 +1,5 @@
 import ./drawing_file
+import ./input_error { refusal }
 import ./samples { readings_header }
 
 // `left` is the reference edge of X, and an ordinary feature on Y.
@@ -14,9 +15,8 @@ const bracket = """
   """
 
 fn parse_for_bracket(contents: [u8]) -> List<Part> {
-  parse(contents, drawing_file.parse(bracket).axes catch _ {
-    panic("the bracket is a valid drawing")
-  })
+  parsed = drawing_file.parse(bracket) catch _ { panic("the bracket is a valid drawing") }
+  parse(contents, parsed.axes)
 }
 
 // Each part's name, and then its positions: left, hole and bore on X, and base, left and hole on Y.
@@ -26,14 +26,6 @@ fn summary(contents: [u8]) -> List<Text> {
     shown = positions.map(position => position.map(known => length.show(known)) else "?")
     "{measured.name}: {shown.join(" ")}"
   })
-}
-
-fn refusal(contents: [u8]) -> Text {
-  _ = parse_for_bracket(contents) catch invalid {
-    return "{invalid.line else 0}: {invalid.message}"
-  }
-
-  "accepted"
 }
 
 test "rows come in any order, and are in millimeters whatever the drawing's unit" {
@@ -65,17 +57,22 @@ test "an empty reading, or one of a reference edge, still makes a part" {
 }
 
 test "a file with no parts is refused" {
-  expect refusal(each("", "\u{feff}", "\n\r\n", readings_header, "{readings_header}\n\n"))
-    == "0: the file has no parts"
+  expect refusal(
+    parse_for_bracket,
+    each("", "\u{feff}", "\n\r\n", readings_header, "{readings_header}\n\n"),
+  ) == "0: the file has no parts"
 }
 
 test "a header has each of the four columns once" {
   columns = ["part", "axis", "feature", "measured_mm"]
   column = each(columns)
   others = columns.filter(one => one != column).join(",")
-  expect refusal("\n{others}{each("", ", {column}", ",{column.upper_ascii()}")}\n")
-    == "2: the header lacks the column {column}"
-  expect refusal("{column},{readings_header}") == "1: the header repeats the column {column}"
+  expect refusal(
+    parse_for_bracket,
+    "\n{others}{each("", ", {column}", ",{column.upper_ascii()}")}\n",
+  ) == "2: the header lacks the column {column}"
+  expect refusal(parse_for_bracket, "{column},{readings_header}")
+    == "1: the header repeats the column {column}"
 }
 
 test "a row that's at fault is refused with its line" {
@@ -96,31 +93,34 @@ test "a row that's at fault is refused with its line" {
     ("p,X,left,0.00000001", "left is the reference edge of X, so its reading can only be 0"),
     ("p,Y,base,-1", "base is the reference edge of Y, so its reading can only be 0"),
   )
-  expect refusal("{readings_header}q,X,hole,20\n\n{row}\nr,X,hole,20\n") == "4: {message}"
+  expect refusal(parse_for_bracket, "{readings_header}q,X,hole,20\n\n{row}\nr,X,hole,20\n")
+    == "4: {message}"
 }
 
 test "a part's name has no control character" {
   char = each("\t", "\n", "\r", "\u{0}", "\u{1b}", "\u{7f}", "\u{85}", "\u{2028}", "\u{202e}")
-  expect refusal("{readings_header}\"p{char}1\",X,hole,20")
+  expect refusal(parse_for_bracket, "{readings_header}\"p{char}1\",X,hole,20")
     == "2: the part's name has a control character"
 }
 
 test "a bad number is refused, and never rounded" {
   number = each(" ", " 20", "20 ", "20,5", "2e1", "20mm", "-", "NaN", "0.000000001", "99999999999")
-  expect refusal("{readings_header}p,X,{each("hole", "left")},\"{number}\"")
+  expect refusal(parse_for_bracket, "{readings_header}p,X,{each("hole", "left")},\"{number}\"")
     == "2: expected a number up to 92 billion with at most 8 decimal places, not '{number}'"
 }
 
 test "a second row for a feature is refused with both lines, even if it's equal or empty" {
   feature = each("hole", "left")
   rows = "p,X,{feature},{each("0", "")}\np,Y,{feature},0\nq,X,{feature},0\n"
-  expect refusal("{readings_header}{rows}p,X,{feature},{each("0", "")}")
+  expect refusal(parse_for_bracket, "{readings_header}{rows}p,X,{feature},{each("0", "")}")
     == "5: line 2 already gives {feature} on X for part p"
 }
 
 test "lines inside a quoted cell are counted" {
-  expect refusal("note,{readings_header}\"a\r\nb\",p,X,hole,1\n\"c\nd\",p,X,hole,1")
-    == "4: line 2 already gives hole on X for part p"
+  expect refusal(
+    parse_for_bracket,
+    "note,{readings_header}\"a\r\nb\",p,X,hole,1\n\"c\nd\",p,X,hole,1",
+  ) == "4: line 2 already gives hole on X for part p"
 }
 
 test "a cell is refused just when it has a line break and enough commas for a row" {
@@ -135,7 +135,7 @@ test "a cell is refused just when it has a line break and enough commas for a ro
   ]
   at = each(0..3)
   lines[at].add(cell)
-  expect refusal(lines.join("\n"))
+  expect refusal(parse_for_bracket, lines.join("\n"))
     == if line_break != "" and commas >= columns - 1 {
       "{at + 1}: a quoted cell has a line break and enough commas for a row, "
         + `so a ditto mark (") may be hiding one`
@@ -145,7 +145,7 @@ test "a cell is refused just when it has a line break and enough commas for a ro
 }
 
 test "bytes that aren't UTF-8 are refused with their line" {
-  expect refusal(concat([readings_header, "\np", [0xe9], ",X,hole,20\n"]))
+  expect refusal(parse_for_bracket, concat([readings_header, "\np", [0xe9], ",X,hole,20\n"]))
     == "3: the line isn't UTF-8 text"
 }
 

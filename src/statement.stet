@@ -1,5 +1,6 @@
 // Parses one line of a drawing file.
 import unicode
+import ./input_error { Mistake, expected }
 import ./length { Bounds, Length, Unit }
 
 pub type Statement =
@@ -14,8 +15,6 @@ pub data Scope { feature: Text? = none, axis: Text? = none }
 pub data Distance { nominal: Length?, limits: Bounds }
 
 pub type Kind = feature | axis
-
-pub data Mistake { message: Text }
 
 // The features and axes that it names, in the line's order.
 pub fn Statement.names(self) -> List<(Kind, Text)> {
@@ -43,8 +42,6 @@ pub fn parse(line: Str, unit: Unit) -> Statement? {
     else => fail expected("a dimension such as 'A to B 20 ±0.1', or 'axis', 'hold' or 'units'")
   }
 }
-
-fn expected(what: Str) -> Mistake { Mistake { message: "expected {what}" } }
 
 fn words_before_comment(line: Str) -> List<Str> {
   // A lone carriage return looks like a line break, and would hide the next line in a comment.
