@@ -2,8 +2,8 @@
 import ./drawing { Axis, Dimension, Feature, reference }
 import ./input_error { Invalid, Mistake }
 import ./length { Length, Unit }
-import ./spelling
-import ./statement { Distance, Kind, Scope, Statement }
+import ./spelling { Names, is_consistent }
+import ./statement { Distance, Scope, Statement }
 
 pub data Drawing { axes: List<Axis>, warnings: List<Text> }
 
@@ -17,35 +17,17 @@ type DraftAxis {
   dimensions: List<Dimension> = [],
 }
 
-type Mention { line: Int, name: Text }
-
 type Draft {
   unit: Unit = :mm,
   first_units_line: Int? = none,
   first_dimension_unit: Unit? = none,
   axes: List<DraftAxis> = [],
   holds: Map<Scope, Hold> = Map(),
-  first_mentions: Map<Text, Mention> = Map(),           // By each name's appearance.
-  spellings: Map<(Kind, Text), List<Mention>> = Map(),  // First mentions, by kind and rough key.
+  names: Names = Names.new(),
 }
-  // No name is on record in two spellings.
-  claim every kind: Kind, one: Text, other: Text {
-    if @has_named(kind, one) and @has_named(kind, other) { is_consistent(one, other) }
-  }
-
   claim every axis in @axes {
-    @has_named(:axis, axis.name) and every name, _ in axis.features { @has_named(:feature, name) }
+    @names.has(:axis, axis.name) and every name, _ in axis.features { @names.has(:feature, name) }
   }
-
-spec fn Draft.has_named(self, kind: Kind, name: Str) -> Bool {
-  @spellings.get((kind, spelling.rough_key(name))) is some(similar)
-    and any mention in similar { mention.name == name }
-}
-
-// The two are spelled exactly alike, or else differ in more than case.
-spec fn is_consistent(one: Str, other: Str) -> Bool {
-  one == other or not spelling.is_same_name(one, other)
-}
 
 pub fn parse(contents: [u8]) -> Drawing {
   // No two axes, and no two features on any axes, have names that differ only in case.
@@ -98,12 +80,11 @@ fn Draft.add_line(edit self, line: Int, text: Str) {
   }
 
   parsed = statement.parse(text, @unit) else return
-  names = parsed.names()
-  for at, (kind, name) in names {
-    invariant every done in 0..at { @has_named(names[done].0, names[done].1) }
+  named = parsed.names()
+  for at, (kind, name) in named {
+    invariant every done in 0..at { @names.has(named[done].0, named[done].1) }
 
-    @check_lookalike(line, name)
-    @check_case(line, kind, name)
+    @names.add(line, kind, name)
   }
 
   match parsed {
@@ -134,32 +115,6 @@ fn Draft.add_line(edit self, line: Int, text: Str) {
       if @first_dimension_unit is none { @first_dimension_unit = @unit }
     }
   }
-}
-
-// A lookalike would pass for another feature, and the real one wouldn't get its dimension or hold.
-fn Draft.check_lookalike(edit self, line: Int, name: Str) {
-  first = @first_mentions.get_or_insert(spelling.appearance(name), Mention { line, name })
-  if first.name != name {
-    fail Mistake {
-      message: "{name} looks like {first.name} on line {first.line}, "
-        + "but is typed with other characters",
-    }
-  }
-}
-
-// A stray capital would do the same harm. But an axis and a feature may differ only in case.
-fn Draft.check_case(edit self, line: Int, kind: Kind, name: Str) {
-  claim if succeeds { @has_named(kind, name) }
-
-  edit similar = @spellings.get_or_insert((kind, spelling.rough_key(name)), [])
-  if similar.any(earlier => earlier.name == name) { return }
-  if similar.first_where(earlier => spelling.is_same_name(earlier.name, name)) is some(first) {
-    fail Mistake {
-      message: "{kind.name} {name} differs only in case from {first.name} on line {first.line}",
-    }
-  }
-
-  similar.push(Mention { line, name })
 }
 
 fn DraftAxis.add_dimension(edit self, line: Int, from: Str, to: Str, distance: Distance) {

@@ -2,6 +2,7 @@
 import unicode
 import ./input_error { Mistake, expected }
 import ./length { Bounds, Length, Unit }
+import ./spelling { Kind }
 
 pub type Statement =
   | units(Unit)
@@ -13,8 +14,6 @@ pub type Statement =
 pub data Scope { feature: Text? = none, axis: Text? = none }
 
 pub data Distance { nominal: Length?, limits: Bounds }
-
-pub type Kind = feature | axis
 
 // The features and axes that it names, in the line's order.
 pub fn Statement.names(self) -> List<(Kind, Text)> {
