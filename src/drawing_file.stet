@@ -1,13 +1,12 @@
 // Reads a drawing file into its axes, and gives each feature the band that the shop can hold.
 import ./drawing { Axis, Dimension, Feature, reference }
+import ./holds { Hold, Holds, Scope }
 import ./input_error { Invalid, Mistake }
 import ./length { Length, Unit }
 import ./spelling { Names, is_consistent }
-import ./statement { Distance, Scope, Statement }
+import ./statement { Distance, Statement }
 
 pub data Drawing { axes: List<Axis>, warnings: List<Text> }
-
-type Hold { line: Int, band: Length }
 
 // An axis as it's being read. Its holds aren't known yet, since they may come later in the file.
 type DraftAxis {
@@ -22,7 +21,7 @@ type Draft {
   first_units_line: Int? = none,
   first_dimension_unit: Unit? = none,
   axes: List<DraftAxis> = [],
-  holds: Map<Scope, Hold> = Map(),
+  holds: Holds = Holds.new(),
   names: Names = Names.new(),
 }
   claim every axis in @axes {
@@ -53,7 +52,7 @@ pub fn parse(contents: [u8]) -> Drawing {
   }
 
   // A misspelled name would otherwise leave its feature with a hold that was meant for others.
-  for scope, hold in draft.holds {
+  for scope, hold in draft.holds.by_scope {
     if not draft.axes.any(axis => axis.is_in(scope)) {
       fail Invalid { line: hold.line, message: "the drawing has no such feature or axis" }
     }
@@ -66,7 +65,7 @@ pub fn parse(contents: [u8]) -> Drawing {
 fn Draft.warnings(self) -> List<Text> {
   if @first_dimension_unit != :inch { return [] }
   units_line = @first_units_line else panic("inches take a units line")
-  @holds.values().filter(hold => hold.line < units_line).map(hold => {
+  @holds.by_scope.values().filter(hold => hold.line < units_line).map(hold => {
     "line {hold.line}: this hold is read in mm, since no units line is above it, "
       + "but the first dimension is in inches"
   })
@@ -74,9 +73,9 @@ fn Draft.warnings(self) -> List<Text> {
 
 fn Draft.add_line(edit self, line: Int, text: Str) {
   // No hold is ever replaced, and a hold line that's accepted is kept.
-  claim every scope, hold in old @holds { @holds.get(scope) == hold }
+  claim every scope, hold in old @holds.by_scope { @holds.by_scope.get(scope) == hold }
   claim if succeeds and statement.parse(text, old @unit) returns some(:hold(scope, band)) {
-    not (old @holds).has(scope) and @holds.get(scope) == Hold { line, band }
+    not (old @holds.by_scope).has(scope) and @holds.by_scope.get(scope) == Hold { line, band }
   }
 
   parsed = statement.parse(text, @unit) else return
@@ -99,13 +98,7 @@ fn Draft.add_line(edit self, line: Int, text: Str) {
 
       @axes.push(DraftAxis { line, name, features: Map.of_pairs([(edge, reference)]) })
     }
-    :hold(scope, band) => {
-      if @holds.get(scope) is some(earlier) {
-        fail Mistake { message: "line {earlier.line} already gives this hold" }
-      }
-
-      @holds[scope] = Hold { line, band }
-    }
+    :hold(scope, band) => @holds.add(scope, Hold { line, band })
     :dimension(from, to, distance) => {
       if @axes.is_empty() {
         fail Mistake { message: "expected 'axis NAME from EDGE' first" }
@@ -143,7 +136,7 @@ fn DraftAxis.is_in(self, scope: Scope) -> Bool {
   @features.has(feature)
 }
 
-fn DraftAxis.finish(self, holds: Map<Scope, Hold>) -> Axis {
+fn DraftAxis.finish(self, holds: Holds) -> Axis {
   claim if succeeds {
     result.name == @name and every feature in result.features { @features.has(feature.name) }
   }
@@ -159,18 +152,8 @@ fn DraftAxis.finish(self, holds: Map<Scope, Hold>) -> Axis {
   Axis { name: @name, features, dimensions: @dimensions }
 }
 
-// The most specific `hold` line wins.
-fn DraftAxis.hold_of(self, feature: Str, holds: Map<Scope, Hold>) -> Length {
-  for scope in [
-    Scope { feature, axis: @name },
-    Scope { feature },
-    Scope { axis: @name },
-    Scope {},
-  ] {
-    if holds.get(scope) is some(hold) { return hold.band }
-  }
-
-  fail Invalid {
+fn DraftAxis.hold_of(self, feature: Str, holds: Holds) -> Length {
+  holds.band_for(feature, @name) else fail Invalid {
     line: @line,
     message: "no line such as 'hold ±0.01' says what the shop can hold for {feature} on {@name}",
   }

@@ -1,5 +1,6 @@
 // Parses one line of a drawing file.
 import unicode
+import ./holds { Scope }
 import ./input_error { Mistake, expected }
 import ./length { Bounds, Length, Unit }
 import ./spelling { Kind }
@@ -9,9 +10,6 @@ pub type Statement =
   | axis(name: Text, edge: Text)
   | hold(scope: Scope, band: Length)
   | dimension(from: Text, to: Text, distance: Distance)
-
-// What a `hold` line covers. Where it names no feature or no axis, it covers them all.
-pub data Scope { feature: Text? = none, axis: Text? = none }
 
 pub data Distance { nominal: Length?, limits: Bounds }
 
