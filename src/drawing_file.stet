@@ -6,7 +6,10 @@ import ./length { Length, Unit }
 import ./spelling { Names, is_consistent }
 import ./statement { Distance, Statement }
 
-pub data Drawing { axes: List<Axis>, warnings: List<Text> }
+// Each of the lists is in the file's order.
+pub data Drawing { axes: List<Axis>, hold_lines: List<Int>, units_lines: List<UnitsLine> }
+
+pub data UnitsLine { line: Int, unit: Unit }
 
 // An axis as it's being read. Its holds aren't known yet, since they may come later in the file.
 type DraftAxis {
@@ -17,9 +20,7 @@ type DraftAxis {
 }
 
 type Draft {
-  unit: Unit = :mm,
-  first_units_line: Int? = none,
-  first_dimension_unit: Unit? = none,
+  units_lines: List<UnitsLine> = [],
   axes: List<DraftAxis> = [],
   holds: Holds = Holds.new(),
   names: Names = Names.new(),
@@ -58,27 +59,24 @@ pub fn parse(contents: [u8]) -> Drawing {
     }
   }
 
-  Drawing { axes: draft.axes.map(axis => axis.finish(draft.holds)), warnings: draft.warnings() }
+  Drawing {
+    axes: draft.axes.map(axis => axis.finish(draft.holds)),
+    hold_lines: draft.holds.by_scope.map((_, hold) => hold.line),
+    units_lines: draft.units_lines,
+  }
 }
 
-// A hold that was meant in inches is 25.4 times too fine in mm, and lets tight work through.
-fn Draft.warnings(self) -> List<Text> {
-  if @first_dimension_unit != :inch { return [] }
-  units_line = @first_units_line else panic("inches take a units line")
-  @holds.by_scope.values().filter(hold => hold.line < units_line).map(hold => {
-    "line {hold.line}: this hold is read in mm, since no units line is above it, "
-      + "but the first dimension is in inches"
-  })
-}
+// The unit that the next line is read in.
+fn Draft.unit(self) -> Unit { @units_lines.last()?.unit else :mm }
 
 fn Draft.add_line(edit self, line: Int, text: Str) {
   // No hold is ever replaced, and a hold line that's accepted is kept.
   claim every scope, hold in old @holds.by_scope { @holds.by_scope.get(scope) == hold }
-  claim if succeeds and statement.parse(text, old @unit) returns some(:hold(scope, band)) {
+  claim if succeeds and statement.parse(text, (old self).unit()) returns some(:hold(scope, band)) {
     not (old @holds.by_scope).has(scope) and @holds.by_scope.get(scope) == Hold { line, band }
   }
 
-  parsed = statement.parse(text, @unit) else return
+  parsed = statement.parse(text, @unit()) else return
   named = parsed.names()
   for at, (kind, name) in named {
     invariant every done in 0..at { @names.has(named[done].0, named[done].1) }
@@ -87,10 +85,7 @@ fn Draft.add_line(edit self, line: Int, text: Str) {
   }
 
   match parsed {
-    :units(unit) => {
-      @unit = unit
-      if @first_units_line is none { @first_units_line = line }
-    }
+    :units(unit) => @units_lines.push(UnitsLine { line, unit })
     :axis(name, edge) => {
       if @axes.first_where(axis => axis.name == name) is some(earlier) {
         fail Mistake { message: "axis {name} already began on line {earlier.line}" }
@@ -105,7 +100,6 @@ fn Draft.add_line(edit self, line: Int, text: Str) {
       }
 
       @axes[@axes.size - 1].add_dimension(line, from, to, distance)
-      if @first_dimension_unit is none { @first_dimension_unit = @unit }
     }
   }
 }

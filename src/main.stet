@@ -11,6 +11,7 @@ import ./part { Part }
 import ./readings_file
 import ./report
 import ./verdict_report
+import ./warnings
 
 // Converts a drawing's chained dimensions into limits from one reference edge for each axis.
 data Options {
@@ -98,10 +99,10 @@ fn run(options: Options) -> u8 {
     }
   }
 
-  Drawing { axes, warnings } = read_drawing(options.drawing)
-  conversions = convert_all(axes)
-  for warning in warnings + conversions.flat_map(converted => report.warnings(converted)) {
-    io.print_error("chaindim: warning: {warning}")
+  drawing = read_drawing(options.drawing)
+  conversions = convert_all(drawing.axes)
+  for warning in warnings.find(drawing, conversions) {
+    io.print_error("chaindim: warning: line {warning.line}: {warning.message}")
   }
 
   readings = options.parts else {
@@ -109,7 +110,7 @@ fn run(options: Options) -> u8 {
     return 0
   }
 
-  judgements = judgement.judge_all(conversions, read_parts(readings, axes))
+  judgements = judgement.judge_all(conversions, read_parts(readings, drawing.axes))
   print(
     if options.csv {
       verdict_report.csv_text(judgements)

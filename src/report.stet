@@ -1,7 +1,6 @@
 // Lays out conversions, as a report for people or as CSV for the inspection system.
 import csv
 import unicode
-import ./chains
 import ./conversion { Conversion }
 import ./drawing { Dimension, reference }
 import ./length { Side, show }
@@ -168,32 +167,4 @@ fn csv_rows(conversions: [Conversion]) -> List<List<Text>> {
   }
 
   rows
-}
-
-// Returns a line for each dimension that may be a slip, in the drawing's order.
-pub fn warnings(converted: Conversion) -> List<Text> {
-  doubts = mismatched_loops(converted) + reversed_maxes(converted)
-  doubts.sorted_by(((dimension, _)) => dimension.line).map(((dimension, doubt)) => {
-    "line {dimension.line}: {converted.axis.label(dimension)} {doubt}"
-  })
-}
-
-// These loops can close, but not at their nominal sizes.
-fn mismatched_loops(converted: Conversion) -> List<(Dimension, Text)> {
-  chains.mismatches(converted.axis, converted.nominals).map(mismatch => {
-    doubt = "is nominally {show(mismatch.nominal)} mm, "
-      + "but other dimensions make it {show(mismatch.by_chains)} mm"
-    (mismatch.dimension, doubt)
-  })
-}
-
-// A max has no least size, so it checks nothing if its second feature always comes first.
-fn reversed_maxes(converted: Conversion) -> List<(Dimension, Text)> {
-  converted.axis.dimensions.filter_map(dimension => {
-    greatest = converted.accepted(dimension).high
-    if dimension.limits.low is not none or greatest >= 0 { return none }
-    doubt = "is at most {show(greatest)} mm on accepted parts, "
-      + "so the features of this max may be the wrong way round"
-    (dimension, doubt)
-  })
 }

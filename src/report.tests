@@ -1,6 +1,8 @@
 // Checks every line that's printed for generated drawings. conversion.tests checks their limits.
 import ./model { Drawn, Hold, count, mm, tenth }
 import ./samples { table_header }
+import ./warnings
+import ./drawing_file { Drawing }
 
 // A drawing that was converted, with its limits in tenths of a micrometer.
 data Sample {
@@ -158,6 +160,8 @@ test "a max is warned of just when every accepted part has it backwards" (seeds:
       )
     }
 
-    expect warnings(sample.converted) == expected
+    drawing = Drawing { axes: [sample.converted.axis], hold_lines: [], units_lines: [] }
+    found = warnings.find(drawing, [sample.converted])
+    expect found.map(warning => "line {warning.line}: {warning.message}") == expected
   }
 }
