@@ -1,13 +1,14 @@
 // Compares conversions of small drawings with a slow model.
 import ./model { Drawn, Hold, count, tenth }
 import ./report
+import ./samples
 import ./tightening
 
 fn check_against_model(drawn: [Drawn], holds: [Hold]) {
-  needs = List.filled_by(count, at => if at == 0 { 0 } else { holds[at].ceil_div(10) })
+  needs = model.needs(holds)
   unchained = model.unchained_features(drawn)
   open = model.open_sides(drawn)
-  conversion = convert(model.sample_axis(drawn, holds)) catch refusal {
+  conversion = convert(model.as_axis(drawn, holds)) catch refusal {
     found = refusal.problems
     expect not unchained.is_empty() or not open.is_empty() or not model.limits_exist(drawn, needs)
     expect found.filter(problem => problem is :unchained(_))
@@ -103,10 +104,8 @@ test "a cramped drawing is refused or converted as the model says" (seed: u64) {
 // A chain can add up to far more than any one number. The last of these scales gives lengths that
 // would take a chain of over a million million of the largest numbers.
 test "a drawing that's converted still is, and is reported, at any scale" (seed: u64) {
-  (plain, holds) = model.roomy_drawing(seed)
-  var axis = model.sample_axis(model.with_mins_and_maxes(plain, seed), holds)
-  _ = convert(axis) catch _ { return }
-
+  sample = samples.generate(seed, has_mins_and_maxes: true) else return
+  var axis = sample.converted.axis
   scale = i128(1) << each(20, 40, 60, 80)
   for edit dimension in axis.dimensions {
     dimension.nominal = dimension.nominal.map(size => size * scale)

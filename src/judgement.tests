@@ -1,7 +1,7 @@
 import random
-import ./model { Drawn, count, tenth }
+import ./model { count, tenth }
 import ./part { Reading }
-import ./samples
+import ./samples { Sample }
 
 // The last place that a reading can have.
 const least: Length = 10
@@ -56,18 +56,15 @@ test "no size is too great for a min, or too small for a max" {
 }
 
 // One axis of a generated drawing, and a part's positions on it, in tenths of a micrometer.
-type Sample { drawn: List<Drawn>, converted: Conversion, positions: List<Int?> }
+type MeasuredAxis { sample: Sample, positions: List<Int?> }
 
 // Most positions are on a limit or within the two, so that every verdict is common.
-fn generate(edit rng: random.Rng, has_mins_and_maxes: Bool) -> Sample {
+fn measure_new_axis(edit rng: random.Rng, has_mins_and_maxes: Bool) -> MeasuredAxis {
   loop {
-    seed = u64(rng.below(1 << 40))
-    (plain, holds) = model.roomy_drawing(seed)
-    drawn = if has_mins_and_maxes { model.with_mins_and_maxes(plain, seed) } else { plain }
-    converted = conversion.convert(model.sample_axis(drawn, holds)) catch _ { continue }
+    sample = samples.generate(u64(rng.below(1 << 40)), has_mins_and_maxes) else continue
     var positions: List<Int?> = [0]
-    for limits in converted.limits[1..] {
-      (low, high) = (Int(limits.low / tenth), Int(limits.high / tenth))
+    for feature in 1..count {
+      (low, high) = (sample.lows[feature], sample.highs[feature])
       positions.push(match rng.below(20) {
         0 => none
         1 => low - 1
@@ -79,22 +76,23 @@ fn generate(edit rng: random.Rng, has_mins_and_maxes: Bool) -> Sample {
       })
     }
 
-    return Sample { drawn, converted, positions }
+    return MeasuredAxis { sample, positions }
   }
 }
 
 fn check_judgement(seed: u64, has_mins_and_maxes: Bool) {
   var rng = random.new(seed)
-  axes = List.filled_by(1 + rng.below(3), _ => generate(edit rng, has_mins_and_maxes))
+  axes = List.filled_by(1 + rng.below(3), _ => measure_new_axis(edit rng, has_mins_and_maxes))
   var broken = List<(Int, Int, Int)>(), flagged = List<(Int, Int, Int?)>()
-  for axis, sample in axes {
+  for axis in 0..axes.size {
+    MeasuredAxis { sample, positions } = axes[axis]
     for line, one in sample.drawn {
-      (some(from), some(to)) = (sample.positions[one.from], sample.positions[one.to]) else continue
+      (some(from), some(to)) = (positions[one.from], positions[one.to]) else continue
       if one.is_broken_by(to - from) { broken.push((axis, line, to - from)) }
     }
 
     for feature in 1..count {
-      (position, limits) = (sample.positions[feature], sample.converted.limits[feature])
+      (position, limits) = (positions[feature], sample.converted.limits[feature])
       is_outside = position is some(at) and (at * tenth < limits.low or at * tenth > limits.high)
       if position is none or is_outside { flagged.push((axis, feature, position)) }
     }
@@ -102,12 +100,12 @@ fn check_judgement(seed: u64, has_mins_and_maxes: Bool) {
 
   applies: List<(Verdict, Bool)> = [
     (:reject, broken.size > 0),
-    (:incomplete, axes.any(sample => sample.positions.has(none))),
+    (:incomplete, axes.any(axis => axis.positions.has(none))),
     (:usable, flagged.size > 0),
     (:pass, true),
   ]
-  measured = part_at(axes.map(sample => sample.positions.map(one => one.map(at => at * tenth))))
-  judged = judge(axes.map(sample => sample.converted), measured)
+  measured = part_at(axes.map(axis => axis.positions.map(one => one.map(at => at * tenth))))
+  judged = judge(axes.map(axis => axis.sample.converted), measured)
   expect judged.verdict == applies.filter(rule => rule.1)[0].0
   expect judged.broken.map(one => (Int(one.axis), one.dimension.line, Int(one.size / tenth)))
     == broken
@@ -116,7 +114,7 @@ fn check_judgement(seed: u64, has_mins_and_maxes: Bool) {
   }) == flagged
 }
 
-test "a part is judged as the ticket's words say" (seed: u64) {
+test "a part gets the first verdict that applies, with all that's broken or flagged" (seed: u64) {
   check_judgement(seed, has_mins_and_maxes: false)
   check_judgement(seed, has_mins_and_maxes: true)
 }

@@ -35,7 +35,7 @@ pub fn Drawn.is_too_short(self, size: Int) -> Bool { @form != :max and size < @l
 pub fn Drawn.is_too_long(self, size: Int) -> Bool { @form != :min and size > @high() }
 pub fn Drawn.is_broken_by(self, size: Int) -> Bool { @is_too_short(size) or @is_too_long(size) }
 
-pub fn sample_axis(drawn: [Drawn], holds: [Hold]) -> Axis {
+pub fn as_axis(drawn: [Drawn], holds: [Hold]) -> Axis {
   Axis {
     name: "X",
     features: List.filled_by(count, at => {
@@ -52,6 +52,11 @@ pub fn sample_axis(drawn: [Drawn], holds: [Hold]) -> Axis {
       Dimension { line, from: one.from, to: one.to, nominal, limits }
     }),
   }
+}
+
+// The band that the shop needs for each feature, in whole micrometers.
+pub fn needs(holds: [Hold]) -> List<Int> {
+  List.filled_by(count, at => if at == 0 { 0 } else { holds[at].ceil_div(10) })
 }
 
 // For each two variables, the most that the second can be above the first, by Floyd and Warshall's

@@ -137,8 +137,8 @@ fn tight_work_text(steps: [Step], needs: [Int]) -> Text {
 }
 
 fn check_refusal(drawn: [Drawn], holds: [Hold]) {
-  axis = model.sample_axis(drawn, holds)
-  needs = List.filled_by(count, at => if at == 0 { 0 } else { holds[at].ceil_div(10) })
+  axis = model.as_axis(drawn, holds)
+  needs = model.needs(holds)
   var loops = List<List<Int>>(), too_tight_alone = List<Int>()
   for problem in find(axis) {
     expected = match problem {

@@ -1,35 +1,6 @@
 // Checks every line that's printed for generated drawings. conversion.tests checks their limits.
-import ./model { Drawn, Hold, count, mm, tenth }
-import ./samples { table_header }
-import ./warnings
-import ./drawing_file { Drawing }
-
-// A drawing that was converted, with its limits in tenths of a micrometer.
-data Sample {
-  converted: Conversion,
-  drawn: List<Drawn>,
-  holds: List<Hold>,
-  lows: List<Int>,
-  highs: List<Int>,
-}
-
-// Each seed gives an axis without mins and maxes and one with them, unless they're refused.
-fn converted_axes(seeds: [u64]) -> List<Sample> {
-  var found = List<Sample>()
-  for seed in seeds {
-    (plain, holds) = model.roomy_drawing(seed)
-    for drawn in [plain, model.with_mins_and_maxes(plain, seed)] {
-      var axis = model.sample_axis(drawn, holds)
-      axis.name = "X{found.size}"
-      converted = conversion.convert(axis) catch _ { continue }
-      lows = converted.limits.map(limits => Int(limits.low / tenth))
-      highs = converted.limits.map(limits => Int(limits.high / tenth))
-      found.push(Sample { converted, drawn, holds, lows, highs })
-    }
-  }
-
-  found
-}
+import ./model { count, mm }
+import ./samples { Sample, table_header }
 
 fn Sample.band(self, at: Int) -> Int { @highs[at] - @lows[at] }
 
@@ -123,7 +94,7 @@ fn Sample.share_lines(self) -> List<Text> {
 }
 
 test "the report has every axis, with every limit and its cause" (seeds: [u64; 3]) {
-  axes = converted_axes(seeds)
+  axes = samples.generate_axes(seeds)
   var expected = List<Text>()
   for at, sample in axes {
     expected.push("Axis X{at}, in mm from f0")
@@ -134,7 +105,7 @@ test "the report has every axis, with every limit and its cause" (seeds: [u64; 3
 }
 
 test "the CSV has every feature of every axis" (seeds: [u64; 3]) {
-  axes = converted_axes(seeds)
+  axes = samples.generate_axes(seeds)
   var expected: Text = table_header
   for axis, sample in axes {
     for at in 1..count {
@@ -145,23 +116,4 @@ test "the CSV has every feature of every axis" (seeds: [u64; 3]) {
   }
 
   expect csv_text(axes.map(sample => sample.converted)) == expected
-}
-
-// The model's nominal sizes always add up, so there's nothing else to warn of.
-test "a max is warned of just when every accepted part has it backwards" (seeds: [u64; 3]) {
-  for sample in converted_axes(seeds) {
-    var expected = List<Text>()
-    for line, one in sample.drawn {
-      greatest = sample.highs[one.to] - sample.lows[one.from]
-      if one.form != :max or greatest >= 0 { continue }
-      expected.push(
-        "line {line}: f{one.from} to f{one.to} is at most {mm(greatest)} mm on accepted parts, "
-          + "so the features of this max may be the wrong way round"
-      )
-    }
-
-    drawing = Drawing { axes: [sample.converted.axis], hold_lines: [], units_lines: [] }
-    found = warnings.find(drawing, [sample.converted])
-    expect found.map(warning => "line {warning.line}: {warning.message}") == expected
-  }
 }

@@ -1,6 +1,8 @@
 // Drawings, and the headers of CSV files, that several files of tests use.
+import ./conversion { Conversion }
 import ./drawing { Axis }
 import ./drawing_file
+import ./model { Drawn, Hold, tenth }
 
 pub const plate: Str = embed "../examples/plate.txt"
 
@@ -47,4 +49,37 @@ pub fn axis_of(lines: [Str]) -> Axis {
   text = "hold ±0.01\naxis X from edge\n{lines.join("\n")}"
   parsed = drawing_file.parse(text) catch invalid { panic("a bad sample: {invalid.message}") }
   parsed.axes[0]
+}
+
+// A generated axis that was converted, with its limits in tenths of a micrometer.
+pub data Sample {
+  converted: Conversion,
+  drawn: List<Drawn>,
+  holds: List<Hold>,
+  lows: List<Int>,
+  highs: List<Int>,
+}
+
+// Converts one of the model's roomy drawings. Returns none if it's refused.
+pub fn generate(seed: u64, has_mins_and_maxes: Bool, name: Str = "X") -> Sample? {
+  (plain, holds) = model.roomy_drawing(seed)
+  drawn = if has_mins_and_maxes { model.with_mins_and_maxes(plain, seed) } else { plain }
+  axis = Axis { ..model.as_axis(drawn, holds), name }
+  converted = conversion.convert(axis) catch _ { return none }
+  lows = converted.limits.map(limits => Int(limits.low / tenth))
+  highs = converted.limits.map(limits => Int(limits.high / tenth))
+  Sample { converted, drawn, holds, lows, highs }
+}
+
+// Each seed gives an axis without mins and maxes and one with them, unless they're refused. They're
+// named X0, X1 and so on.
+pub fn generate_axes(seeds: [u64]) -> List<Sample> {
+  var found = List<Sample>()
+  for seed in seeds {
+    for has_mins_and_maxes in [false, true] {
+      found.push(generate(seed, has_mins_and_maxes, "X{found.size}") else continue)
+    }
+  }
+
+  found
 }
