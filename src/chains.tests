@@ -31,7 +31,7 @@ test "of two chains that are equally short, the first that's met is taken" {
   expect shown_nominals(lines) == ["0.000", "1.000", "2.000", "4.000"]
 }
 
-type Place = Int where 0 <= it < 6
+type OneOfSix = Int where 0 <= it < 6
 
 // Returns the sum of every walk from the reference edge to each feature, among the shortest walks.
 fn shortest_sums(dimensions: [Dimension]) -> List<Set<Length>> {
@@ -50,7 +50,9 @@ fn shortest_sums(dimensions: [Dimension]) -> List<Set<Length>> {
   sums
 }
 
-test "every nominal position is the sum along a shortest chain" (drawn: List<(Place, Place, u8?)>) {
+test "every nominal position is the sum along a shortest chain" (
+  drawn: List<(OneOfSix, OneOfSix, u8?)>,
+) {
   var dimensions = List<Dimension>()
   for line, (from, to, size) in drawn {
     limits = length.Bounds { low: 0, high: size.map(_ => i128(255)) }

@@ -1,10 +1,10 @@
 // Compares conversions of small drawings with a slow model.
-import ./model { Drawn, Hold, count, tenth }
+import ./model { Drawn, HoldTenths, count, tenth }
 import ./report
 import ./samples
 import ./tightening
 
-fn check_against_model(drawn: [Drawn], holds: [Hold]) {
+fn check_against_model(drawn: [Drawn], holds: [HoldTenths]) {
   needs = model.needs(holds)
   unchained = model.unchained_features(drawn)
   open = model.open_sides(drawn)
@@ -82,7 +82,7 @@ fn check_explanations(drawn: [Drawn], conversion: Conversion) {
 
 test "any drawing is refused or converted as the model says" (
   drawn: List<Drawn>,
-  holds: [Hold; 5],
+  holds: [HoldTenths; 5],
 ) {
   sound = drawn.filter(one => one.from != one.to)
   check_against_model(sound, holds)

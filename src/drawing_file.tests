@@ -166,7 +166,7 @@ test "names that differ in an accent are different" {
 }
 
 // Each place where a name can stand, which is on the first of its lines. AXIS is a new axis.
-table Place        | kind: Str | lines: Str {
+table NameSlot     | kind: Str | lines: Str {
   dimension_start  | "feature" | "NAME to b 1 ±1"
   dimension_end    | "feature" | "b to NAME 1 ±1"
   reference_edge   | "feature" | "axis AXIS from NAME\nNAME to b 1 ±1"
@@ -179,7 +179,7 @@ table Place        | kind: Str | lines: Str {
 
 test "two features or two axes can't differ only in case, wherever they stand" {
   (one, other) = each(("hole", "Hole"), ("ПАЗ", "паз"), ("al\u{e9}sage", "ALE\u{200b}\u{301}SAGE"))
-  (first, second) = (each(Place.all), each(Place.all))
+  (first, second) = (each(NameSlot.all), each(NameSlot.all))
   before = "hold ±1\naxis X from b\nb to c 1 ±1\n"
     + first.lines.replace("AXIS", "Y").replace("NAME", one)
     + each("\n", "\naxis W from c\nc to b 1 ±1\n")
@@ -287,8 +287,8 @@ test "an I with a dot and one without are different letters" {
 
 // The rest of this file writes out generated drawings, and works out by itself what they say.
 type Name = edge | a | b | c
-type Places = Int where 0 <= it <= 8
-data Number { digits: u32, places: Places }
+type DecimalPlaces = Int where 0 <= it <= 8
+data Number { digits: u32, places: DecimalPlaces }
 
 type Written =
   | even(size: Number, error: Number)
@@ -298,7 +298,7 @@ type Written =
   | at_least(Number)
   | at_most(Number)
 
-type Line = units(Unit) | axis(edge: Name) | dimension(Name, Name, Written) | comment | blank
+type WrittenLine = units(Unit) | axis(edge: Name) | dimension(Name, Name, Written) | comment | blank
 
 // A dimension as its line, its features' names, its nominal size, and its low and high limits.
 type Said = (Int, Text, Text, Length?, Length?, Length?)
@@ -352,12 +352,20 @@ fn as_said(axis: Axis) -> SaidAxis {
   SaidAxis { name: axis.name, edge: axis.features[0].name, dimensions }
 }
 
-test "every axis and dimension is read as it was written" (lines: List<Line>, first: Written) {
+test "every axis and dimension is read as it was written" (
+  lines: List<WrittenLine>,
+  first: Written,
+) {
   var text: List<Text> = ["hold ±1"], unit = Unit.mm, said = List<SaidAxis>()
 
   // An axis needs a dimension, so each is given one.
-  for line in [Line.axis(:edge)] + lines {
-    steps: List<Line> = if line is :axis(_) { [line, :dimension(:a, :b, first)] } else { [line] }
+  for line in [WrittenLine.axis(:edge)] + lines {
+    steps: List<WrittenLine> = if line is :axis(_) {
+      [line, :dimension(:a, :b, first)]
+    } else {
+      [line]
+    }
+
     for step in steps {
       match step {
         :units(next) => {

@@ -7,9 +7,9 @@ import ./length { Bounds, Length, Limits }
 pub const tenth: Length = 100_000
 pub const count = 5
 
-pub type Place = Int where 0 <= it < count
+pub type FeatureIndex = Int where 0 <= it < count
 pub type Deviation = Int where -20 <= it <= 150
-pub type Hold = Int where 1 <= it <= 35
+pub type HoldTenths = Int where 1 <= it <= 35
 
 // Where each feature nominally is. Two of them are before the reference edge.
 pub const nominals = [0, 100, -100, 20_300, -12_000]
@@ -18,8 +18,8 @@ pub type Form = two_limits | min | max
 
 // A dimension between two of those features.
 pub data Drawn {
-  from: Place,
-  to: Place,
+  from: FeatureIndex,
+  to: FeatureIndex,
   below: Deviation,
   above: Deviation,
   form: Form = :two_limits,
@@ -35,7 +35,7 @@ pub fn Drawn.is_too_short(self, size: Int) -> Bool { @form != :max and size < @l
 pub fn Drawn.is_too_long(self, size: Int) -> Bool { @form != :min and size > @high() }
 pub fn Drawn.is_broken_by(self, size: Int) -> Bool { @is_too_short(size) or @is_too_long(size) }
 
-pub fn as_axis(drawn: [Drawn], holds: [Hold]) -> Axis {
+pub fn as_axis(drawn: [Drawn], holds: [HoldTenths]) -> Axis {
   Axis {
     name: "X",
     features: List.filled_by(count, at => {
@@ -55,7 +55,7 @@ pub fn as_axis(drawn: [Drawn], holds: [Hold]) -> Axis {
 }
 
 // The band that the shop needs for each feature, in whole micrometers.
-pub fn needs(holds: [Hold]) -> List<Int> {
+pub fn needs(holds: [HoldTenths]) -> List<Int> {
   List.filled_by(count, at => if at == 0 { 0 } else { holds[at].ceil_div(10) })
 }
 
@@ -173,7 +173,7 @@ pub fn accepts_a_bad_part(drawn: [Drawn], limits: [Limits]) -> Bool {
 }
 
 // Most generated drawings are refused, so these have a chain to every feature and roomier sizes.
-pub fn roomy_drawing(seed: u64) -> (List<Drawn>, List<Hold>) {
+pub fn roomy_drawing(seed: u64) -> (List<Drawn>, List<HoldTenths>) {
   var rng = random.new(seed), drawn = List<Drawn>()
   for index in 1..count + rng.below(5) {
     newest = if index < count { index } else { 1 + rng.below(count - 1) }
@@ -182,7 +182,7 @@ pub fn roomy_drawing(seed: u64) -> (List<Drawn>, List<Hold>) {
     drawn.push(Drawn { from, to, below: rng.below(171) - 20, above: 60 + rng.below(91) })
   }
 
-  (drawn, List.filled_by(count, _ => Hold(1 + rng.below(35))))
+  (drawn, List.filled_by(count, _ => HoldTenths(1 + rng.below(35))))
 }
 
 // Turns some dimensions into a min, some into a max, and some into one of each.
@@ -214,7 +214,7 @@ pub fn mm(tenths: Int) -> Text {
 
 // These have many loops, and limits that often leave out the nominal size, so that loops conflict
 // or are too tight by a few micrometers.
-pub fn cramped_drawing(seed: u64) -> (List<Drawn>, List<Hold>) {
+pub fn cramped_drawing(seed: u64) -> (List<Drawn>, List<HoldTenths>) {
   var rng = random.new(seed), drawn = List<Drawn>()
   for _ in 0..2 + rng.below(8) {
     from = rng.below(count)
@@ -224,5 +224,5 @@ pub fn cramped_drawing(seed: u64) -> (List<Drawn>, List<Hold>) {
     drawn.push(Drawn { from, to, below, above })
   }
 
-  (drawn, List.filled_by(count, _ => Hold(1 + rng.below(35))))
+  (drawn, List.filled_by(count, _ => HoldTenths(1 + rng.below(35))))
 }

@@ -1,4 +1,4 @@
-import ./model { Drawn, Hold, count, mm }
+import ./model { Drawn, HoldTenths, count, mm }
 import ./samples { axis_of }
 
 fn described(lines: [Str]) -> Text {
@@ -136,7 +136,7 @@ fn tight_work_text(steps: [Step], needs: [Int]) -> Text {
     + "\n  that leaves {leaves}, and the shop needs {needed} mm"
 }
 
-fn check_refusal(drawn: [Drawn], holds: [Hold]) {
+fn check_refusal(drawn: [Drawn], holds: [HoldTenths]) {
   axis = model.as_axis(drawn, holds)
   needs = model.needs(holds)
   var loops = List<List<Int>>(), too_tight_alone = List<Int>()
@@ -170,7 +170,7 @@ fn check_refusal(drawn: [Drawn], holds: [Hold]) {
   expect model.limits_exist(rest.map(line => drawn[line]), needs)
 }
 
-test "every line and figure of a refusal is true" (drawn: List<Drawn>, holds: [Hold; 5]) {
+test "every line and figure of a refusal is true" (drawn: List<Drawn>, holds: [HoldTenths; 5]) {
   sound = drawn.filter(one => one.from != one.to)
   check_refusal(sound, holds)
   check_refusal(model.with_two_limits(sound), holds)

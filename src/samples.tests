@@ -2,7 +2,7 @@
 import ./conversion { Conversion }
 import ./drawing { Axis }
 import ./drawing_file
-import ./model { Drawn, Hold, tenth }
+import ./model { Drawn, HoldTenths, tenth }
 
 pub const plate: Str = embed "../examples/plate.txt"
 
@@ -55,7 +55,7 @@ pub fn axis_of(lines: [Str]) -> Axis {
 pub data Sample {
   converted: Conversion,
   drawn: List<Drawn>,
-  holds: List<Hold>,
+  holds: List<HoldTenths>,
   lows: List<Int>,
   highs: List<Int>,
 }

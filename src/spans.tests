@@ -5,14 +5,16 @@ type Point = Int where 0 <= it < 4
 type Offset = Int where -4 <= it <= 4
 type Width = Int where -1 <= it <= 6
 type Sides = both | only_least | only_most
-data Drawn { from: Point, to: Point, least: Offset, width: Width, sides: Sides }
+data SmallSpan { from: Point, to: Point, least: Offset, width: Width, sides: Sides }
 
 test "positions are lowered no further than they have to be" {
   spans = [Span { from: 1, to: 2, least: 1, most: 2 }, Span { from: 0, to: 1, least: 5, most: 7 }]
   expect settle(spans, [0, 100, 100, 100]) == :settled([0, 7, 9, 100])
 }
 
-test "the answer is either positions that fit, or a loop that can't close" (drawn: List<Drawn>) {
+test "the answer is either positions that fit, or a loop that can't close" (
+  drawn: List<SmallSpan>,
+) {
   spans = drawn.map(each => {
     least: Length? = if each.sides == :only_most { none } else { i128(each.least) }
     most: Length? = if each.sides == :only_least { none } else { i128(each.least + each.width) }

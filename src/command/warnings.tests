@@ -89,16 +89,16 @@ test "a hold above units inch gets a warning, and is still read in mm" with scen
 }
 
 // AT is the line's index.
-table Line  | typed: Str {
-  hold      | "hold ±.001 for fAT"
-  mm        | "units mm"
-  inch      | "units inch"
-  dimension | "e to gAT 1 ±0.1"
+table LineKind | typed: Str {
+  hold         | "hold ±.001 for fAT"
+  mm           | "units mm"
+  inch         | "units inch"
+  dimension    | "e to gAT 1 ±0.1"
 }
 
 test "a hold is warned of just when it has no unit and the first dimension is in inches"
     with scenarios {
-  lines = List.filled_by(4, _ => each(Line.all))
+  lines = List.filled_by(4, _ => each(LineKind.all))
   var input = "axis X from e\n"
   for at, line in lines { input.add(line.typed.replace("AT", "{at}") + "\n") }
   if lines.has(:dimension) { input.add("axis Y from e\n") }
