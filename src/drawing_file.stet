@@ -1,10 +1,11 @@
 // Reads a drawing file into its axes, and gives each feature the band that the shop can hold.
+import ./distance { Distance }
 import ./drawing { Axis, Dimension, Feature, reference }
 import ./holds { Hold, Holds, Scope }
 import ./input_error { Invalid, Mistake }
 import ./length { Length, Unit }
 import ./spelling { Names, is_consistent }
-import ./statement { Distance, Statement }
+import ./statement
 
 // Each of the lists is in the file's order.
 pub data Drawing { axes: List<Axis>, hold_lines: List<Int>, units_lines: List<UnitsLine> }
