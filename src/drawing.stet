@@ -75,6 +75,4 @@ pub fn Axis.narrowest_bands(self) -> List<Length> {
   @features.map(feature => length.round_up(feature.hold))
 }
 
-pub fn Dimension.span(self) -> Span {
-  Span { from: @from, to: @to, least: @limits.low, most: @limits.high }
-}
+pub fn Dimension.span(self) -> Span { Span { from: @from, to: @to, limits: @limits } }

@@ -1,6 +1,6 @@
 // Turns bands, which say how wide each feature's limits are, into the limits themselves.
 import ./drawing { Dimension, reference }
-import ./length { Length, Limits, is_whole, round_down }
+import ./length { Bounds, Length, Limits, is_whole, round_down }
 import ./spans { Span }
 
 // Whether the dimension is met even when its features are at opposite ends of their limits.
@@ -41,12 +41,12 @@ pub fn spans_for(dimensions: [Dimension], bands: [Length]) -> List<Span> {
 fn span_for(dimension: Dimension, bands: [Length]) -> Span {
   Dimension { from, to, .. } = dimension
   allowed = dimension.limits.rounded_inward()
-  Span {
-    from,
-    to,
-    least: allowed.low.map(low => low + bands[from]),
-    most: allowed.high.map(high => high - bands[to]),
+  limits = Bounds {
+    low: allowed.low.map(low => low + bands[from]),
+    high: allowed.high.map(high => high - bands[to]),
   }
+
+  Span { from, to, limits }
 }
 
 // Puts each band halfway between the lowest and the highest place where it could be. The bands have

@@ -1,29 +1,24 @@
 // Finds positions that keep a set of distances within their limits, or a loop that shows that
 // there are none. This is the Bellman-Ford method for difference constraints, with Tarjan's subtree
 // disassembly. The graph library's version has 32-bit costs, which can't hold a Length.
-import ./length { Length, Limits }
+import ./length { Bounds, Length, Limits }
 
-// The position of `to`, minus that of `from`, has to be at least `least` and at most `most`.
-// Where one of those is none, that side is open.
-pub data Span { from: Size, to: Size, least: Length?, most: Length? }
+// The position of `to`, minus that of `from`, has to be within `limits`.
+pub data Span { from: Size, to: Size, limits: Bounds }
 
-pub fn Span.holds(self, positions: [Length]) -> Bool {
-  distance = positions[@to] - positions[@from]
-  (if @least is some(least) { least <= distance } else { true })
-    and (if @most is some(most) { distance <= most } else { true })
+fn Span.is_met_by(self, positions: [Length]) -> Bool {
+  @limits.contains(positions[@to] - positions[@from])
 }
 
 // The same test for claims, whose arithmetic can't overflow.
 pub spec fn Span.allows(self, positions: [Length]) -> Bool {
-  @from < positions.size and @to < positions.size and @covers(positions[@to] - positions[@from])
-}
-
-pub spec fn Span.covers(self, distance: Int) -> Bool {
-  (if @least is some(least) { least <= distance }) and (if @most is some(most) { distance <= most })
+  @from < positions.size
+    and @to < positions.size
+    and @limits.allows(positions[@to] - positions[@from])
 }
 
 // The same span on an axis that points the other way.
-fn Span.mirrored(self) -> Span { Span { from: @to, to: @from, least: @least, most: @most } }
+fn Span.mirrored(self) -> Span { Span { from: @to, to: @from, limits: @limits } }
 
 // A move along a span, by its index. A forward move goes from `from` to `to`.
 pub data Move { span: Size, is_forward: Bool }
@@ -34,10 +29,10 @@ pub type Outcome =
   // each goes as far up the axis as it may, they end below where they began.
   | contradiction(List<Move>)
 
-// Lowers the positions as little as it can, until every span holds.
+// Lowers the positions as little as it can, until every span is met.
 pub fn settle(spans: [Span], take positions: List<Length>) -> Outcome {
   claim if result is :settled(settled) {
-    settled.size == (old positions).size and every span in spans { span.holds(settled) }
+    settled.size == (old positions).size and every span in spans { span.is_met_by(settled) }
   }
 
   // No positions at all could keep the spans of a contradiction.
@@ -52,7 +47,10 @@ pub fn settle(spans: [Span], take positions: List<Length>) -> Outcome {
     return :contradiction(moves)
   }
 
-  if not spans.all(span => span.holds(positions)) { panic("lowering ends when every span holds") }
+  if not spans.all(span => span.is_met_by(positions)) {
+    panic("lowering ends when every span is met")
+  }
+
   :settled(positions)
 }
 
@@ -62,8 +60,8 @@ pub fn extremes(spans: [Span], count: Size) -> List<Limits> {
   require count > 0
   claim result.size == count and result[0].low == 0 and result[0].high == 0
   claim every span in spans {
-    span.covers(result[span.to].low - result[span.from].low)
-      and span.covers(result[span.to].high - result[span.from].high)
+    span.limits.allows(result[span.to].low - result[span.from].low)
+      and span.limits.allows(result[span.to].high - result[span.from].high)
   }
 
   highs = highest(spans, count)
@@ -74,9 +72,10 @@ pub fn extremes(spans: [Span], count: Size) -> List<Limits> {
 fn highest(spans: [Span], count: Size) -> List<Length> {
   require count > 0
   claim result.size == count and result[0] == 0
-  claim every span in spans { span.holds(result) }
+  claim every span in spans { span.is_met_by(result) }
 
-  beyond_any_chain = spans.sum(span => (span.least else 0).abs() + (span.most else 0).abs())
+  beyond_any_chain =
+    spans.sum(span => (span.limits.low else 0).abs() + (span.limits.high else 0).abs())
   var start = List.filled(count, beyond_any_chain)
   start[0] = 0
   :settled(positions) = settle(spans, start) else panic("the spans have no contradiction")
@@ -93,7 +92,7 @@ fn Move.end(self, spans: [Span]) -> Size {
 
 // How far up the axis the move may go, or none if it may go any distance.
 fn Move.reach(self, spans: [Span]) -> Length? {
-  if @is_forward { spans[@span].most } else { -(try spans[@span].least) }
+  if @is_forward { spans[@span].limits.high } else { -(try spans[@span].limits.low) }
 }
 
 // Whether the moves make a loop that ends below where it began, however far up each of them goes.

@@ -7,8 +7,12 @@ type Width = Int where -1 <= it <= 6
 type Sides = both | only_least | only_most
 data SmallSpan { from: Point, to: Point, least: Offset, width: Width, sides: Sides }
 
+fn span_of(from: Size, to: Size, least: Length?, most: Length?) -> Span {
+  Span { from, to, limits: Bounds { low: least, high: most } }
+}
+
 test "positions are lowered no further than they have to be" {
-  spans = [Span { from: 1, to: 2, least: 1, most: 2 }, Span { from: 0, to: 1, least: 5, most: 7 }]
+  spans = [span_of(1, 2, 1, 2), span_of(0, 1, 5, 7)]
   expect settle(spans, [0, 100, 100, 100]) == :settled([0, 7, 9, 100])
 }
 
@@ -18,14 +22,14 @@ test "the answer is either positions that fit, or a loop that can't close" (
   spans = drawn.map(each => {
     least: Length? = if each.sides == :only_most { none } else { i128(each.least) }
     most: Length? = if each.sides == :only_least { none } else { i128(each.least + each.width) }
-    Span { from: each.from, to: each.to, least, most }
+    span_of(each.from, each.to, least, most)
   })
 
   match settle(spans, [0, 0, 0, 0]) {
     :settled(positions) => for span in spans {
       distance = positions[span.to] - positions[span.from]
-      if span.least is some(least) { expect least <= distance }
-      if span.most is some(most) { expect distance <= most }
+      if span.limits.low is some(least) { expect least <= distance }
+      if span.limits.high is some(most) { expect distance <= most }
     }
     :contradiction(moves) => {
       var at = moves[0].start(spans), furthest: Length = 0
@@ -33,7 +37,8 @@ test "the answer is either positions that fit, or a loop that can't close" (
         span = spans[move.span]
         expect at == if move.is_forward { span.from } else { span.to }
         at = if move.is_forward { span.to } else { span.from }
-        limit = (if move.is_forward { span.most } else { span.least }) else panic("it's open")
+        limit =
+          (if move.is_forward { span.limits.high } else { span.limits.low }) else panic("it's open")
         furthest += if move.is_forward { limit } else { -limit }
       }
 
@@ -43,20 +48,12 @@ test "the answer is either positions that fit, or a loop that can't close" (
 }
 
 test "the extremes take every chain into account" {
-  spans = [
-    Span { from: 0, to: 1, least: 5, most: 7 },
-    Span { from: 2, to: 1, least: 8, most: 9 },
-    Span { from: 2, to: 0, least: 0, most: 2 },
-  ]
+  spans = [span_of(0, 1, 5, 7), span_of(2, 1, 8, 9), span_of(2, 0, 0, 2)]
   expect extremes(spans, 3).map(limits => (limits.low, limits.high)) == [(0, 0), (6, 7), (-2, -1)]
 }
 
 test "a span that's open on one side limits just the other" {
-  spans = [
-    Span { from: 0, to: 1, least: 5, most: none },
-    Span { from: 1, to: 2, least: 3, most: none },
-    Span { from: 0, to: 2, least: none, most: 20 },
-  ]
+  spans = [span_of(0, 1, 5, none), span_of(1, 2, 3, none), span_of(0, 2, none, 20)]
   expect extremes(spans, 3).map(limits => (limits.low, limits.high)) == [(0, 0), (5, 17), (8, 20)]
 
   // This loop goes up the axis along an open side, so it can always close.
@@ -67,12 +64,7 @@ test "a span that's open on one side limits just the other" {
 }
 
 test "only a loop that ends below where it began passes for a contradiction" {
-  spans = [
-    Span { from: 0, to: 1, least: 5, most: 7 },
-    Span { from: 0, to: 1, least: 8, most: 9 },
-    Span { from: 0, to: 1, least: 7, most: 9 },
-    Span { from: 0, to: 2, least: 8, most: 9 },
-  ]
+  spans = [span_of(0, 1, 5, 7), span_of(0, 1, 8, 9), span_of(0, 1, 7, 9), span_of(0, 2, 8, 9)]
   out = Move { span: 0, is_forward: true }
   expect cannot_close(spans, [out, Move { span: 1, is_forward: false }])
   expect not cannot_close(spans, [out, Move { span: each(2, 3), is_forward: false }])
@@ -86,10 +78,10 @@ test "along one chain, the extremes are the sums of the limits" (links: List<(i8
     (least, most) = (i128(min(one, other)), i128(max(one, other)))
     Limits { low, high } = expected[at]
     if is_forward {
-      spans.push(Span { from: at, to: at + 1, least, most })
+      spans.push(span_of(at, at + 1, least, most))
       expected.push(Limits { low: low + least, high: high + most })
     } else {
-      spans.push(Span { from: at + 1, to: at, least, most })
+      spans.push(span_of(at + 1, at, least, most))
       expected.push(Limits { low: low - most, high: high - least })
     }
   }
@@ -126,11 +118,9 @@ test "a long chain settles quickly, in whatever order it comes" (seed: u64) {
   for at in 1..count {
     (from, to) = (points[at - 1], points[at])
     most = i128(1 + rng.below(9)) * if every_link_pulls { -1 } else { 1 }
-    link = Span { from, to, least: -loose, most }
-    links.push(
-      if rng.below(2) == 0 { link } else { Span { from: to, to: from, least: -most, most: loose } }
-    )
-    links.push(Span { from: points[0], to, least: -loose, most: loose })
+    link = span_of(from, to, -loose, most)
+    links.push(if rng.below(2) == 0 { link } else { span_of(to, from, -most, loose) })
+    links.push(span_of(points[0], to, -loose, loose))
     expected[to] = expected[from] + most
   }
 
@@ -140,12 +130,7 @@ test "a long chain settles quickly, in whatever order it comes" (seed: u64) {
 
   // One more span asks for just more than the whole chain can give.
   (first, last) = (points[0], points[count - 1])
-  spans.push(Span {
-    from: first,
-    to: last,
-    least: expected[last] - expected[first] + 1,
-    most: loose,
-  })
+  spans.push(span_of(first, last, expected[last] - expected[first] + 1, loose))
 
   expect tasks.isolated(limits: limits, () => {
     settle(spans, start) is :contradiction(moves) and moves.size == count
