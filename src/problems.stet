@@ -1,7 +1,7 @@
 // Finds and describes what keeps an axis from having limits.
 import ./chains
 import ./drawing { Axis, Dimension, reference }
-import ./length { Bounds, Length, Limits, Side, show }
+import ./length { Length, Limits, Side, show }
 import ./placement { is_layout }
 import ./spans { Span }
 
@@ -139,7 +139,7 @@ pub fn Problem.describe(self, axis: Axis) -> Text {
       "{describe_no_chain(axis, feature)} that limits how {side.name} it may be"
     }
     :conflict(legs) => {
-      gap = -legs.sum(leg => leg.reach(leg.dimension.limits))
+      gap = -reaches(legs).sum()
       "these dimensions conflict, by {show(gap)} mm at best{describe_legs(axis, legs)}"
     }
     :too_tight(legs) => describe_tight_work(axis, legs)
@@ -152,25 +152,18 @@ fn describe_no_chain(axis: Axis, feature: Size) -> Text {
   "{axis.features[feature].name} has no chain of dimensions to {axis.features[reference].name}"
 }
 
-// How far up the axis the leg can go, if its dimension has these limits.
-fn Leg.reach(self, limits: Bounds) -> Length {
-  limit = limits.at(@side()) else panic("a loop that can't close has no open side")
-  if @is_forward { limit } else { -limit }
-}
-
-// Which of its dimension's limits stops the leg.
-fn Leg.side(self) -> Side {
-  if @is_forward { :high } else { :low }
-}
-
-fn Leg.end(self) -> Size {
-  if @is_forward { @dimension.to } else { @dimension.from }
+// How far up the axis each leg may go.
+fn reaches(legs: [Leg]) -> List<Length> {
+  legs.map(leg => {
+    leg.dimension.span().reach(leg.is_forward)
+      else panic("a loop that can't close has no open side")
+  })
 }
 
 fn describe_legs(axis: Axis, legs: [Leg]) -> Text {
   var text = ""
   for leg in legs {
-    bound = leg.dimension.limits.describe(leg.side())
+    bound = leg.dimension.limits.describe(if leg.is_forward { :high } else { :low })
     text.add("\n  line {leg.dimension.line}: {axis.label(leg.dimension)} is {bound}")
   }
 
@@ -179,13 +172,14 @@ fn describe_legs(axis: Axis, legs: [Leg]) -> Text {
 
 // The bands of a loop's features have to fit, all together, in the slack that the loop has.
 fn describe_tight_work(axis: Axis, legs: [Leg]) -> Text {
-  features = legs.map(leg => leg.end()).filter(feature => feature != reference).sorted()
+  ends = legs.map(leg => leg.dimension.span().end(leg.is_forward))
+  features = ends.filter(feature => feature != reference).sorted()
   names = features.map(feature => axis.features[feature].name).join(", ")
   needs = features.map(feature => length.round_up(axis.features[feature].hold))
   var needed = needs.map(need => show(need)).join(" + ")
   if needs.size > 1 { needed.add(" = {show(needs.sum())}") }
 
-  slack = legs.sum(leg => leg.reach(leg.dimension.limits.rounded_inward()))
+  slack = reaches(legs).sum(reach => length.round_down(reach))
   room = if slack < 0 { "no whole micrometer" } else { "{show(slack)} mm of band" }
   "tighter work than the shop can hold is needed for {names}{describe_legs(axis, legs)}"
     + "\n  that leaves {room}, and the shop needs {needed} mm"
