@@ -18,7 +18,7 @@ pub fn follow(axis: Axis, side: Side? = none) -> List<Chain?> {
     chain is none or is_followed(axis.dimensions, result, at, side)
   }
 
-  touching = dimensions_by_feature(axis)
+  touching = axis.dimensions_by_feature()
   var chains = List<Chain?>.filled(axis.features.size, none), waiting = Deque<(Size, Chain)>()
   start = Chain { depth: 0 }
   chains[reference] = start
@@ -82,25 +82,6 @@ pub proof fn open_sides_have_no_limit(
   claim axis.is_met_by(moved) and moved[reference] == part[reference]
 }
 
-fn dimensions_by_feature(axis: Axis) -> List<List<Dimension>> {
-  claim result.size == axis.features.size
-  claim every feature, dimensions in result {
-    dimensions == axis.dimensions.filter(one => one.from == feature or one.to == feature)
-  }
-
-  var touching = List.filled(axis.features.size, List<Dimension>())
-  for index, dimension in axis.dimensions {
-    invariant every feature, dimensions in touching {
-      dimensions == axis.dimensions[..index].filter(one => one.from == feature or one.to == feature)
-    }
-
-    touching[dimension.from].push(dimension)
-    touching[dimension.to].push(dimension)
-  }
-
-  touching
-}
-
 // Whether the reference edge has its chain, and the drawing has every chain that was found.
 spec fn are_real(axis: Axis, chains: [Chain?], side: Side?) -> Bool {
   chains.size == axis.features.size
@@ -142,48 +123,4 @@ proof fn none_is_missed(axis: Axis, chains: [Chain?], feature: Size, steps: Int,
       none_is_missed(axis, chains, one.to, steps - 1, side)
     }
   }
-}
-
-// Where a feature nominally is. Features that are joined by nominal sizes make a group, and each is
-// measured from its group's first feature, `origin`.
-pub data Nominal { origin: Size, offset: Length }
-
-// Only the reference edge's group has nominal positions.
-pub fn Nominal.position(self) -> Length? {
-  if @origin == reference { @offset } else { none }
-}
-
-// Adds up the nominal sizes along each feature's shortest chain of them. Of equally short ones, it
-// takes the first that it meets, trying each feature's dimensions in the drawing's order.
-pub fn nominals(axis: Axis) -> List<Nominal> {
-  touching = dimensions_by_feature(axis)
-  var found = List<Nominal?>.filled(axis.features.size, none), waiting = Deque<(Size, Length)>()
-  for origin in 0..found.size {
-    if found[origin] is not none { continue }
-    found[origin] = Nominal { origin, offset: 0 }
-    waiting.push_back((origin, 0))
-    while waiting.pop_front() is some((feature, so_far)) {
-      for dimension in touching[feature] {
-        size = dimension.nominal else continue
-        next = dimension.other_end(feature)
-        if found[next] is not none { continue }
-        offset = if next == dimension.to { so_far + size } else { so_far - size }
-        found[next] = Nominal { origin, offset }
-        waiting.push_back((next, offset))
-      }
-    }
-  }
-
-  found.map(nominal => nominal else panic("each feature joins a group, or begins one"))
-}
-
-// A dimension whose nominal size differs from the distance that the chains give its features.
-pub data Mismatch { dimension: Dimension, nominal: Length, by_chains: Length }
-
-pub fn mismatches(axis: Axis, found: [Nominal]) -> List<Mismatch> {
-  axis.dimensions.filter_map(dimension => {
-    nominal = try dimension.nominal
-    by_chains = found[dimension.to].offset - found[dimension.from].offset
-    if by_chains == nominal { none } else { Mismatch { dimension, nominal, by_chains } }
-  })
 }

@@ -1,7 +1,7 @@
 // Converts one axis of a drawing into limits from its reference edge.
-import ./chains { Nominal }
 import ./drawing { Axis, Dimension, reference }
 import ./length { Length, Limits, Side, is_whole }
+import ./nominals { Nominal }
 import ./placement { is_guaranteed }
 import ./problems { Problem }
 import ./sharing
@@ -52,9 +52,9 @@ pub fn convert(axis: Axis) -> Conversion {
   found = problems.find(axis)
   if not found.is_empty() { fail Refusal { problems: found } }
 
-  nominals = chains.nominals(axis)
   bands = sharing.share(axis.dimensions, axis.narrowest_bands())
-  Conversion { axis, nominals, limits: placement.place(axis.dimensions, bands) }
+  limits = placement.place(axis.dimensions, bands)
+  Conversion { axis, nominals: nominals.add_up(axis), limits }
 }
 
 // The sizes that a dimension can have on parts that are within the new limits.

@@ -54,6 +54,26 @@ pub fn Axis.label(self, dimension: Dimension) -> Text {
   "{@features[dimension.from].name} to {@features[dimension.to].name}"
 }
 
+// For each feature, the dimensions that name it, in the drawing's order.
+pub fn Axis.dimensions_by_feature(self) -> List<List<Dimension>> {
+  claim result.size == @features.size
+  claim every feature, dimensions in result {
+    dimensions == @dimensions.filter(one => one.from == feature or one.to == feature)
+  }
+
+  var touching = List.filled(@features.size, List<Dimension>())
+  for index, dimension in @dimensions {
+    invariant every feature, dimensions in touching {
+      dimensions == @dimensions[..index].filter(one => one.from == feature or one.to == feature)
+    }
+
+    touching[dimension.from].push(dimension)
+    touching[dimension.to].push(dimension)
+  }
+
+  touching
+}
+
 pub fn Dimension.other_end(self, feature: Size) -> Size {
   if feature == @to { @from } else { @to }
 }

@@ -1,9 +1,9 @@
 // Finds the lines that may be slips, in a drawing that was converted.
-import ./chains
 import ./conversion { Conversion }
 import ./drawing { Axis, Dimension }
 import ./drawing_file { Drawing }
 import ./length { show }
+import ./nominals
 
 pub data Warning { line: Int, message: Text }
 
@@ -34,7 +34,7 @@ fn holds_without_units(drawing: Drawing) -> List<Warning> {
 
 // These loops can close, but not at their nominal sizes.
 fn mismatched_loops(converted: Conversion) -> List<Warning> {
-  chains.mismatches(converted.axis, converted.nominals).map(mismatch => {
+  nominals.mismatches(converted.axis, converted.nominals).map(mismatch => {
     doubt = "is nominally {show(mismatch.nominal)} mm, "
       + "but other dimensions make it {show(mismatch.by_chains)} mm"
     about_dimension(converted.axis, mismatch.dimension, doubt)
