@@ -2,65 +2,73 @@
 import ./drawing { Axis, Dimension, reference }
 import ./length { Length, Side }
 
-// The end of a feature's shortest chain, which has `depth` dimensions.
-pub data Chain { depth: Size }
-
-// Returns each feature's chain, or none if it has none. Given a side, it takes only the chains that
-// limit that side of a feature's position.
-pub fn follow(axis: Axis, side: Side? = none) -> List<Chain?> {
+// For each feature, whether any chain joins it to the reference edge.
+pub fn are_chained(axis: Axis) -> List<Bool> {
   claim result.size == axis.features.size
-  claim every feature, chain in result {
-    (chain is not none) == any steps: Size { axis.reaches(feature, steps, side) }
+  claim every feature, is_chained in result { is_chained == axis.has_chain_to(feature) }
+
+  follow(axis, none)
+}
+
+// For each feature, whether a chain limits that side of its position.
+pub fn are_limited(axis: Axis, side: Side) -> List<Bool> {
+  claim result.size == axis.features.size
+  claim every feature, is_limited in result { is_limited == axis.is_limited(feature, side) }
+
+  follow(axis, side)
+}
+
+// Says which features are reached by the chains that limit `side`, or with no side, by any chain.
+fn follow(axis: Axis, side: Side?) -> List<Bool> {
+  claim result.size == axis.features.size
+  claim every feature, is_reached in result {
+    is_reached == any steps: Size { axis.reaches(feature, steps, side) }
   }
 
-  claim result[reference] is not none
-  claim every at, chain in result {
-    chain is none or is_followed(axis.dimensions, result, at, side)
+  claim result[reference]
+  claim every at, is_reached in result {
+    if is_reached { is_followed(axis.dimensions, result, at, side) }
   }
 
   touching = axis.dimensions_by_feature()
-  var chains = List<Chain?>.filled(axis.features.size, none), waiting = Deque<(Size, Chain)>()
-  start = Chain { depth: 0 }
-  chains[reference] = start
-  waiting.push_back((reference, start))
-  while waiting.pop_front() is some((feature, chain)) {
-    // Every chain that's found is real, and has been followed further or is waiting to be.
-    invariant are_real(axis, chains, side)
-    invariant every (at, found) in waiting { at < chains.size and chains[at] == found }
-    invariant every at, found in chains {
-      found is none
-        or is_followed(axis.dimensions, chains, at, side)
-        or any one in waiting { one.0 == at }
+  var reached = List.filled(axis.features.size, false), found: List<Size> = [reference], done = 0
+  reached[reference] = true
+
+  // Only the proof needs these: how many dimensions are in the chain to each of `found`.
+  spec var depths: List<Size> = [0]
+  while found.get(done) is some(feature) {
+    // Every chain that's found is real, and those of the first `done` have been followed further.
+    invariant are_real(axis, reached, found, depths, side) and done >= 0
+    invariant every at in 0..done {
+      at < found.size and is_followed(axis.dimensions, reached, found[at], side)
     }
 
     for index, dimension in touching[feature] {
-      invariant are_real(axis, chains, side) and chains[feature] == chain
-      invariant every at, found in chains {
-        found is none
-          or at == feature
-          or is_followed(axis.dimensions, chains, at, side)
-          or any one in waiting { one.0 == at }
-      }
-
-      invariant is_followed(touching[feature][..index], chains, feature, side)
+      invariant are_real(axis, reached, found, depths, side)
+        and done < found.size
+        and found[done] == feature
+      invariant every at in 0..done { is_followed(axis.dimensions, reached, found[at], side) }
+      invariant is_followed(touching[feature][..index], reached, feature, side)
 
       next = dimension.other_end(feature)
-      if chains[next] is not none or not dimension.leads_to(next, side) { continue }
-      longer = Chain { depth: chain.depth + 1 }
-      chains[next] = longer
-      waiting.push_back((next, longer))
+      if reached[next] or not dimension.leads_to(next, side) { continue }
+      reached[next] = true
+      found.push(next)
+      spec depths = depths + [depths[done] + 1]
     }
+
+    done += 1
   }
 
-  prove every feature in 0..chains.size {
+  prove every feature in 0..reached.size {
     every steps: Size {
-      if axis.reaches(feature, steps, side) { chains[feature] is not none }
+      if axis.reaches(feature, steps, side) { reached[feature] }
     }
   } by {
-    none_is_missed(axis, chains, feature, steps, side)
+    none_is_missed(axis, reached, feature, steps, side)
   }
 
-  chains
+  reached
 }
 
 // A side with no chain really is open. Take a part that meets the drawing, and move all such
@@ -75,52 +83,59 @@ pub proof fn open_sides_have_no_limit(
 ) {
   require part.size == axis.features.size, moved.size == part.size, axis.is_met_by(part)
   require if side == :high { distance >= 0 } else { distance <= 0 }
-  require every at, chain in follow(axis, side) {
-    moved[at] == if chain is none { part[at] + distance } else { part[at] }
+  require every at, is_limited in are_limited(axis, side) {
+    moved[at] == if is_limited { part[at] } else { part[at] + distance }
   }
 
   claim axis.is_met_by(moved) and moved[reference] == part[reference]
 }
 
-// Whether the reference edge has its chain, and the drawing has every chain that was found.
-spec fn are_real(axis: Axis, chains: [Chain?], side: Side?) -> Bool {
-  chains.size == axis.features.size
-    and chains[reference] is not none
-    and every feature, chain in chains {
-      if chain is some(found) { axis.reaches(feature, found.depth, side) }
+// Whether `found` lists just the features that are reached, and the drawing has a chain to each.
+spec fn are_real(axis: Axis, reached: [Bool], found: [Size], depths: [Size], side: Side?) -> Bool {
+  reached.size == axis.features.size
+    and depths.size == found.size
+    and reached[reference]
+    and every feature, is_reached in reached {
+      if is_reached { found.has(feature) }
+    }
+    and every at, feature in found {
+      feature < reached.size
+        and reached[feature]
+        and depths[at] <= at
+        and axis.reaches(feature, depths[at], side)
     }
 }
 
 // Whether there's a chain at the other end of each of these dimensions that leads on from the
 // feature.
-spec fn is_followed(dimensions: [Dimension], chains: [Chain?], feature: Int, side: Side?) -> Bool {
+spec fn is_followed(dimensions: [Dimension], reached: [Bool], feature: Int, side: Side?) -> Bool {
   every one in dimensions {
-    (if one.from == feature and one.leads_to(one.to, side) { chains[one.to] is not none })
-      and (if one.to == feature and one.leads_to(one.from, side) { chains[one.from] is not none })
+    (if one.from == feature and one.leads_to(one.to, side) { reached[one.to] })
+      and (if one.to == feature and one.leads_to(one.from, side) { reached[one.from] })
   }
 }
 
-proof fn none_is_missed(axis: Axis, chains: [Chain?], feature: Size, steps: Int, side: Side?) {
-  require are_real(axis, chains, side), feature < chains.size
-  require every at, chain in chains {
-    chain is none or is_followed(axis.dimensions, chains, at, side)
+proof fn none_is_missed(axis: Axis, reached: [Bool], feature: Size, steps: Int, side: Side?) {
+  require reached.size == axis.features.size, reached[reference], feature < reached.size
+  require every at, is_reached in reached {
+    if is_reached { is_followed(axis.dimensions, reached, at, side) }
   }
 
   decreases steps
 
-  claim if axis.reaches(feature, steps, side) { chains[feature] is not none }
+  claim if axis.reaches(feature, steps, side) { reached[feature] }
 
   if steps > 0 {
     prove every one in axis.dimensions {
       (if axis.reaches(one.from, steps - 1, side) and one.leads_to(one.to, side) {
-        chains[one.to] is not none
+        reached[one.to]
       })
         and (if axis.reaches(one.to, steps - 1, side) and one.leads_to(one.from, side) {
-          chains[one.from] is not none
+          reached[one.from]
         })
     } by {
-      none_is_missed(axis, chains, one.from, steps - 1, side)
-      none_is_missed(axis, chains, one.to, steps - 1, side)
+      none_is_missed(axis, reached, one.from, steps - 1, side)
+      none_is_missed(axis, reached, one.to, steps - 1, side)
     }
   }
 }

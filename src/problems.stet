@@ -83,20 +83,20 @@ fn missing_chains(axis: Axis) -> List<Problem> {
   }
 
   var found = List<Problem>()
-  (from_below, from_above) = (chains.follow(axis, :low), chains.follow(axis, :high))
-  feature_chains = chains.follow(axis)
-  for feature, chain in feature_chains {
-    invariant every at in 0..feature_chains.size {
-      is_chained = at < feature and feature_chains[at] is not none
-      found.has(:unlimited(at, :low)) == (is_chained and from_below[at] is none)
-        and found.has(:unlimited(at, :high)) == (is_chained and from_above[at] is none)
+  chained = chains.are_chained(axis)
+  (from_below, from_above) = (chains.are_limited(axis, :low), chains.are_limited(axis, :high))
+  for feature, is_chained in chained {
+    invariant every at in 0..chained.size {
+      is_checked = at < feature and chained[at]
+      found.has(:unlimited(at, :low)) == (is_checked and not from_below[at])
+        and found.has(:unlimited(at, :high)) == (is_checked and not from_above[at])
     }
 
-    if chain is none {
-      found.push(:unchained(feature))
+    if is_chained {
+      if not from_below[feature] { found.push(:unlimited(feature, :low)) }
+      if not from_above[feature] { found.push(:unlimited(feature, :high)) }
     } else {
-      if from_below[feature] is none { found.push(:unlimited(feature, :low)) }
-      if from_above[feature] is none { found.push(:unlimited(feature, :high)) }
+      found.push(:unchained(feature))
     }
   }
 
