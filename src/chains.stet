@@ -37,8 +37,10 @@ fn follow(axis: Axis, side: Side?) -> List<Bool> {
   // Only the proof needs these: how many dimensions are in the chain to each of `found`.
   spec var depths: List<Size> = [0]
   while found.get(done) is some(feature) {
-    // Every chain that's found is real, and those of the first `done` have been followed further.
+    // Every chain that's found is real.
     invariant are_real(axis, reached, found, depths, side) and done >= 0
+
+    // The first `done` of them have been followed further, so at the end they all have.
     invariant every at in 0..done {
       at < found.size and is_followed(axis.dimensions, reached, found[at], side)
     }
