@@ -3,16 +3,17 @@ import ./chains
 import ./drawing { Axis, Dimension, reference }
 import ./length { Length, Limits, Side, show }
 import ./placement { is_layout }
-import ./spans { Span }
+import ./spans { Move, Span }
 
 pub type Problem =
   | unchained(feature: Size)
   | unlimited(feature: Size, side: Side)  // It has chains, but each is open on that side.
-  | conflict(List<Leg>)  // No part could meet all the dimensions of this loop.
-  | too_tight(List<Leg>)  // A part could, but limits that ensure it are too narrow for the shop.
+  | conflict(Loop)  // No part could meet all the dimensions of this loop.
+  | too_tight(Loop)  // A part could, but limits that ensure it are too narrow for the shop.
 
-// One dimension of a loop. A dimension that's too tight by itself is a loop out and back.
-pub data Leg { dimension: Dimension, is_forward: Bool }
+// Each move's `span` is an index in `dimensions`, and both lists are in line order. A dimension
+// that's too tight by itself is a loop out and back.
+pub data Loop { dimensions: List<Dimension>, moves: List<Move> }
 
 // Whether the limits are whole micrometers that the shop can hold, and guarantee every dimension.
 pub spec fn is_workable(limits: [Limits], axis: Axis) -> Bool {
@@ -45,27 +46,22 @@ pub fn find(axis: Axis) -> List<Problem> {
   var found = missing_chains(axis)
   count = axis.features.size
   var rest = axis.dimensions
-  while take_loop(edit rest, rest.map(dimension => dimension.span()), count) is some(legs) {
-    found.push(:conflict(legs))
+  while take_loop(edit rest, rest.map(dimension => dimension.span()), count) is some(taken) {
+    found.push(:conflict(taken))
   }
 
   // These come before longer loops, so that each is reported, and with the simplest cause.
   bands = axis.narrowest_bands()
   for dimension in axis.dimensions {
-    if is_too_tight(dimension, bands) {
-      found.push(:too_tight([
-        Leg { dimension, is_forward: true },
-        Leg { dimension, is_forward: false },
-      ]))
-    }
+    if is_too_tight(dimension, bands) { found.push(:too_tight(out_and_back(dimension))) }
   }
 
   rest.retain(dimension => not is_too_tight(dimension, bands))
-  while take_loop(edit rest, placement.spans_for(rest, bands), count) is some(legs) {
+  while take_loop(edit rest, placement.spans_for(rest, bands), count) is some(taken) {
     invariant every dimension in rest { axis.dimensions.has(dimension) }
 
     prove every limits: List<Limits> { not is_workable(limits, axis) }
-    found.push(:too_tight(legs))
+    found.push(:too_tight(taken))
   }
 
   found
@@ -108,13 +104,16 @@ fn is_too_tight(dimension: Dimension, bands: [Length]) -> Bool {
     and room < bands[dimension.from] + bands[dimension.to]
 }
 
+fn out_and_back(dimension: Dimension) -> Loop {
+  Loop {
+    dimensions: [dimension],
+    moves: [Move { span: 0, is_forward: true }, Move { span: 0, is_forward: false }],
+  }
+}
+
 // Finds a loop that can't close, given a span for each dimension. It removes the loop's last line,
 // so that the next call finds another.
-fn take_loop(
-  edit dimensions: List<Dimension>,
-  their_spans: [Span],
-  feature_count: Size,
-) -> List<Leg>? {
+fn take_loop(edit dimensions: List<Dimension>, their_spans: [Span], feature_count: Size) -> Loop? {
   claim every dimension in dimensions { (old dimensions).has(dimension) }
   claim if result is not none {
     every positions: List<Length> {
@@ -123,12 +122,15 @@ fn take_loop(
   }
 
   :contradiction(moves) = spans.settle(their_spans, List.filled(feature_count, 0)) else return none
-  legs = moves
-    .map(move => Leg { dimension: dimensions[move.span], is_forward: move.is_forward })
-    .sorted_by(leg => leg.dimension.line)
-  last_line = legs[legs.size - 1].dimension.line
+  in_order = moves.sorted_by(move => dimensions[move.span].line)
+  taken = Loop {
+    dimensions: in_order.map(move => dimensions[move.span]),
+    moves: List.filled_by(in_order.size, at => Move { ..in_order[at], span: at }),
+  }
+
+  last_line = taken.dimensions[in_order.size - 1].line
   dimensions.retain(dimension => dimension.line != last_line)
-  legs
+  taken
 }
 
 // Returns a headline, and then any details on indented lines.
@@ -138,11 +140,11 @@ pub fn Problem.describe(self, axis: Axis) -> Text {
     :unlimited(feature, side) => {
       "{describe_no_chain(axis, feature)} that limits how {side.name} it may be"
     }
-    :conflict(legs) => {
-      gap = -reaches(legs).sum()
-      "these dimensions conflict, by {show(gap)} mm at best{describe_legs(axis, legs)}"
+    :conflict(found) => {
+      gap = -found.reaches().sum()
+      "these dimensions conflict, by {show(gap)} mm at best{describe_lines(axis, found)}"
     }
-    :too_tight(legs) => describe_tight_work(axis, legs)
+    :too_tight(found) => describe_tight_work(axis, found)
   }
 
   "axis {axis.name}: {details}"
@@ -152,35 +154,36 @@ fn describe_no_chain(axis: Axis, feature: Size) -> Text {
   "{axis.features[feature].name} has no chain of dimensions to {axis.features[reference].name}"
 }
 
-// How far up the axis each leg may go.
-fn reaches(legs: [Leg]) -> List<Length> {
-  legs.map(leg => {
-    leg.dimension.span().reach(leg.is_forward)
-      else panic("a loop that can't close has no open side")
-  })
+fn Loop.spans(self) -> List<Span> { @dimensions.map(dimension => dimension.span()) }
+
+// How far up the axis each move may go.
+fn Loop.reaches(self) -> List<Length> {
+  their_spans = @spans()
+  @moves.map(move => move.reach(their_spans) else panic("a loop that can't close has no open side"))
 }
 
-fn describe_legs(axis: Axis, legs: [Leg]) -> Text {
+fn describe_lines(axis: Axis, found: Loop) -> Text {
   var text = ""
-  for leg in legs {
-    bound = leg.dimension.limits.describe(if leg.is_forward { :high } else { :low })
-    text.add("\n  line {leg.dimension.line}: {axis.label(leg.dimension)} is {bound}")
+  for move in found.moves {
+    dimension = found.dimensions[move.span]
+    bound = dimension.limits.describe(if move.is_forward { :high } else { :low })
+    text.add("\n  line {dimension.line}: {axis.label(dimension)} is {bound}")
   }
 
   text
 }
 
 // The bands of a loop's features have to fit, all together, in the slack that the loop has.
-fn describe_tight_work(axis: Axis, legs: [Leg]) -> Text {
-  ends = legs.map(leg => leg.dimension.span().end(leg.is_forward))
-  features = ends.filter(feature => feature != reference).sorted()
+fn describe_tight_work(axis: Axis, found: Loop) -> Text {
+  their_spans = found.spans()
+  features = found.moves.map(move => move.end(their_spans)).filter(end => end != reference).sorted()
   names = features.map(feature => axis.features[feature].name).join(", ")
   needs = features.map(feature => length.round_up(axis.features[feature].hold))
   var needed = needs.map(need => show(need)).join(" + ")
   if needs.size > 1 { needed.add(" = {show(needs.sum())}") }
 
-  slack = reaches(legs).sum(reach => length.round_down(reach))
+  slack = found.reaches().sum(reach => length.round_down(reach))
   room = if slack < 0 { "no whole micrometer" } else { "{show(slack)} mm of band" }
-  "tighter work than the shop can hold is needed for {names}{describe_legs(axis, legs)}"
+  "tighter work than the shop can hold is needed for {names}{describe_lines(axis, found)}"
     + "\n  that leaves {room}, and the shop needs {needed} mm"
 }

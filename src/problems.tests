@@ -91,14 +91,17 @@ test "a conflict's figure comes from the drawing's own limits, and not from roun
 // goes.
 data Step { start: Int, end: Int, most: Int, text: Text }
 
-// Expects the legs to be a single loop, in the order of their lines.
-fn steps_of(drawn: [Drawn], legs: [Leg]) -> List<Step> {
-  expect legs.map(leg => leg.dimension.line).is_sorted()
-  steps = legs.map(leg => {
-    one = drawn[leg.dimension.line]
-    expect one.form != if leg.is_forward { :min } else { :max }
-    label = "\n  line {leg.dimension.line}: f{one.from} to f{one.to} is at"
-    if leg.is_forward {
+fn Loop.lines(self) -> List<Int> { @moves.map(move => @dimensions[move.span].line) }
+
+// Expects the moves to be a single loop, in the order of their lines.
+fn steps_of(drawn: [Drawn], found: Loop) -> List<Step> {
+  expect found.lines().is_sorted()
+  steps = found.moves.map(move => {
+    line = found.dimensions[move.span].line
+    one = drawn[line]
+    expect one.form != if move.is_forward { :min } else { :max }
+    label = "\n  line {line}: f{one.from} to f{one.to} is at"
+    if move.is_forward {
       Step { start: one.from, end: one.to, most: one.high(), text: "{label} most {mm(one.high())}" }
     } else {
       Step { start: one.to, end: one.from, most: -one.low(), text: "{label} least {mm(one.low())}" }
@@ -146,13 +149,13 @@ fn check_refusal(drawn: [Drawn], holds: [HoldTenths]) {
       :unlimited(at, side) => {
         "f{at} has no chain of dimensions to f0 that limits how {side.name} it may be"
       }
-      :conflict(legs) => conflict_text(steps_of(drawn, legs))
-      :too_tight(legs) => tight_work_text(steps_of(drawn, legs), needs)
+      :conflict(found) => conflict_text(steps_of(drawn, found))
+      :too_tight(found) => tight_work_text(steps_of(drawn, found), needs)
     }
 
     expect problem.describe(axis) == "axis X: {expected}"
-    if problem is :conflict(legs) | :too_tight(legs) {
-      lines = legs.map(leg => leg.dimension.line)
+    if problem is :conflict(found) | :too_tight(found) {
+      lines = found.lines()
       expect not loops.has(lines)
       loops.push(lines)
       if lines[0] == lines[1] { too_tight_alone.push(lines[0]) }

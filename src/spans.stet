@@ -20,17 +20,7 @@ pub spec fn Span.allows(self, positions: [Length]) -> Bool {
 // The same span on an axis that points the other way.
 fn Span.mirrored(self) -> Span { Span { from: @to, to: @from, limits: @limits } }
 
-// Where a move along the span ends. A forward move goes from `from` to `to`.
-pub fn Span.end(self, is_forward: Bool) -> Size {
-  if is_forward { @to } else { @from }
-}
-
-// How far up the axis a move along the span may go, or none if it may go any distance.
-pub fn Span.reach(self, is_forward: Bool) -> Length? {
-  if is_forward { @limits.high } else { -(try @limits.low) }
-}
-
-// A move along a span, by its index.
+// A move along a span, by its index. A forward move goes from `from` to `to`.
 pub data Move { span: Size, is_forward: Bool }
 
 pub type Outcome =
@@ -92,9 +82,18 @@ fn highest(spans: [Span], count: Size) -> List<Length> {
   positions.map(position => position - positions[0])
 }
 
-fn Move.start(self, spans: [Span]) -> Size { spans[@span].end(not @is_forward) }
-fn Move.end(self, spans: [Span]) -> Size { spans[@span].end(@is_forward) }
-fn Move.reach(self, spans: [Span]) -> Length? { spans[@span].reach(@is_forward) }
+fn Move.start(self, spans: [Span]) -> Size {
+  if @is_forward { spans[@span].from } else { spans[@span].to }
+}
+
+pub fn Move.end(self, spans: [Span]) -> Size {
+  if @is_forward { spans[@span].to } else { spans[@span].from }
+}
+
+// How far up the axis the move may go, or none if it may go any distance.
+pub fn Move.reach(self, spans: [Span]) -> Length? {
+  if @is_forward { spans[@span].limits.high } else { -(try spans[@span].limits.low) }
+}
 
 // Whether the moves make a loop that ends below where it began, however far up each of them goes.
 fn cannot_close(spans: [Span], moves: [Move]) -> Bool {
