@@ -58,8 +58,8 @@ These are the rules that neither SPEC.md nor README.md gives.
 - Every feature with no chain, every side that nothing limits, and every dimension that's too tight
   by itself, is reported in one run. A loop that runs through the last line of a reported one may
   only show up once that's mended.
-- A loop whose nominal sizes disagree, but whose tolerances overlap, is converted with a warning,
-  even if its features have no nominal position. A `min` or a `max` never gets that warning.
+- A loop gets the warning about its nominal sizes even if its features have no nominal position. A
+  `min` or a `max` never gets that warning.
 - Warnings come in the order of their lines. A drawing that's refused gets none.
 
 ### Readings
